@@ -1,0 +1,29 @@
+// The writer's entries. They're all that is saved: the town is worked out from them afresh.
+import json { Json }
+import time { Date }
+
+pub data Entry { number: Int, date: Date, text: Text }
+
+pub type Journal { pub readonly entries: List<Entry> = [], pub readonly next_number: Int = 1 }
+  // A number names one entry, and is never used again. So deleting by number is safe even if
+  // another window has changed the journal since the number was shown.
+  claim every entry in @entries { entry.number < @next_number }
+  claim every i in 1..@entries.size { @entries[i - 1].number < @entries[i].number }
+
+pub Journal is Json { is_saved = true }
+
+pub fn Journal.new() -> Journal { Journal {} }
+
+pub fn Journal.add(edit self, date: Date, text: Str) -> Entry {
+  claim result.date == date and result.text == text and result.number == old @next_number
+  claim @entries == old @entries + [result]
+
+  entry = Entry { number: @next_number, date, text }
+  @next_number += 1
+  @entries.push(entry)
+  entry
+}
+
+pub fn Journal.find(self, number: Int) -> Entry? {
+  @entries.first_where(entry => entry.number == number)
+}

@@ -1,0 +1,23 @@
+import cli
+import io
+import system
+import time { Date }
+import ./session
+import ./storage
+
+// A dream journal that turns your recurring images into a town you can swim above.
+data Options {
+  journal: cli.File?,  // keep the journal in this folder, in place of ~/.local/share/dreamtown
+  today: Date?,        // act as if it's this date, such as 2027-01-06
+}
+
+Options is cli.Cli { journal as "--journal FOLDER", today as "--today DATE" }
+
+fn main() -> u8 {
+  options = cli.read<Options>("dreamtown") catch e { return cli.report(e) }
+  session.run(options.journal?.path() else storage.default_folder(), options.today) catch e {
+    return io.report(1, "dreamtown: {system.unquoted_line("{e}")}")
+  }
+
+  0
+}

@@ -1,0 +1,37 @@
+// Keeps the journal in one file, which only its owner can read.
+import io
+import json
+import settings
+import ./journal { Journal }
+
+pub data Damaged { reason: Text }
+
+Damaged is Shown {
+  fn text(self) -> Text {
+    "journal.json can't be read, and was left as it is: {@reason}"
+  }
+}
+
+pub fn default_folder() -> Path {
+  settings.path("XDG_DATA_HOME/dreamtown")
+    else settings.path("HOME/.local/share/dreamtown")
+    else fail settings.invalid("HOME", "it isn't set")
+}
+
+pub fn load(folder: Path) -> Journal {
+  saved = io.read("{folder}/journal.json") catch io.Error { reason: :missing, .. } {
+    return Journal.new()
+  }
+
+  json.decode_saved<Journal>(saved) catch e { fail Damaged { reason: "{e}" } }
+}
+
+// Reads the journal again under a lock, so that what another window has saved isn't overwritten.
+pub fn change<R>(folder: Path, apply: fn(edit Journal) -> R) -> R {
+  io.make_private_folders(folder)
+  _lock = io.lock("{folder}/")
+  var journal = load(folder)
+  outcome = apply(edit journal)
+  io.save_private("{folder}/journal.json", json.pretty(json.encode(journal)))
+  outcome
+}
