@@ -1,0 +1,111 @@
+// Splits an entry into words, and decides which of them are images that could become landmarks.
+// A word's key depends on that word alone, so no entry can change how another one is read.
+import unicode
+
+// A word, as the bytes from `start` up to `end` of its text.
+pub data Span { start: Size, end: Size }
+
+// An apostrophe or a hyphen between letters is part of the word, as in "merry-go-round".
+pub fn split(text: Str) -> List<Span> {
+  var spans = List<Span>()
+  for (at, char) in unicode.char_indices(text) {
+    if not is_word_char(char) { continue }
+    end = at + char.utf8_size()
+    if edit spans.last() is some(word) and text[word.end..at] is "" | "'" | "’" | "-" {
+      word.end = end
+    } else {
+      spans.push(Span { start: at, end })
+    }
+  }
+
+  spans
+}
+
+fn is_word_char(char: Char) -> Bool {
+  unicode.is_letter(char)
+    or unicode.is_digit(char)
+    or unicode.category(char) is :nonspacing_mark | :spacing_mark
+}
+
+// The word in lower case, without a possessive ending.
+pub fn spelling(word: Str) -> Text {
+  unicode.nfc(unicode.lower(word)).replace("’", "'").trim_suffix("'s")
+}
+
+// What a word's spellings have in common, so that "Horses" and "horse's" are one image. Returns
+// none for a common word or a number.
+pub fn image_key(word: Str) -> Text? {
+  plain = spelling(word)
+  if plain.char_count() < 2 or common_words.has(plain) or is_contraction(plain) { return none }
+  if not plain.chars.any(char => unicode.is_letter(char)) { return none }
+  key = singular(plain)
+  if common_words.has(key) { none } else { key }
+}
+
+// Each image's key, with the spelling that it first has in the text.
+pub fn images(text: Str) -> Map<Text, Text> {
+  var found = Map<Text, Text>()
+  for span in split(text) {
+    word = text[span.start..span.end]
+    if image_key(word) is some(key) { _ = found.get_or_insert_by(key, () => spelling(word)) }
+  }
+
+  found
+}
+
+const common_list: Str = embed "common_words.txt"
+const common_words: Set<Text> = word_set(common_list)
+
+pub fn word_set(list: Str) -> Set<Text> {
+  var set = Set<Text>()
+  for word in list.words() { set.add(word) }
+  set
+}
+
+fn is_contraction(word: Str) -> Bool {
+  word.cut_last('\'').1 is some("t" | "m" | "d" | "ll" | "re" | "ve")
+}
+
+// These look like plurals, but dropping the ending would make them another word.
+const not_plurals: Set<Text> = word_set(
+  "news glasses woods shorts clothes lens mars paris james texas canvas atlas christmas chaos "
+    + "species series goods"
+)
+
+fn singular(word: Str) -> Text {
+  if irregular_singular(word) is some(known) { return known }
+  if word.size < 4 or not_plurals.has(word) { return word }
+  if ["ss", "us", "sis"].any(ending => word.ends_with(ending)) { return word }
+  if ["sses", "shes", "ches", "xes"].any(ending => word.ends_with(ending)) {
+    return word.trim_suffix("es")
+  }
+
+  if word.size > 4 and word.strip_suffix("ies") is some(stem) { return "{stem}y" }
+  word.trim_suffix("s")
+}
+
+table irregular_singular(word: Str) -> Str? {
+  "children"   => "child"
+  "men"        => "man"
+  "women"      => "woman"
+  "teeth"      => "tooth"
+  "feet"       => "foot"
+  "mice"       => "mouse"
+  "geese"      => "goose"
+  "wolves"     => "wolf"
+  "knives"     => "knife"
+  "shelves"    => "shelf"
+  "leaves"     => "leaf"
+  "buses"      => "bus"
+  "axes"       => "axe"
+  "movies"     => "movie"
+  "cookies"    => "cookie"
+  "zombies"    => "zombie"
+  "headaches"  => "headache"
+  "avalanches" => "avalanche"
+  "potatoes"   => "potato"
+  "tomatoes"   => "tomato"
+  "volcanoes"  => "volcano"
+  "echoes"     => "echo"
+  else         => none
+}

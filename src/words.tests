@@ -1,0 +1,43 @@
+fn words_of(text: Str) -> List<Text> { split(text).map(span => text[span.start..span.end]) }
+
+test "words keep their inner apostrophes and hyphens" {
+  expect words_of("'Mum’s merry-go-round'--it wasn't—here")
+    == ["Mum’s", "merry-go-round", "it", "wasn't", "here"]
+  expect words_of("cafe\u{301} 101, дом") == ["cafe\u{301}", "101", "дом"]
+  expect words_of(" ... ").is_empty()
+}
+
+test "spellings of one image share a key" {
+  (a, b) = each(
+    ("Horses", "horse's"),
+    ("babies", "baby"),
+    ("boxes", "BOX"),
+    ("teeth", "tooth"),
+    ("movies", "movie"),
+    ("dresses", "dress"),
+    ("Café", "cafe\u{301}"),
+    ("Mum’s", "mum"),
+  )
+  expect image_key(a) is not none and image_key(a) == image_key(b)
+}
+
+test "different images have different keys" {
+  (a, b) = each(("glasses", "glass"), ("woods", "wood"), ("mars", "mar"), ("rose", "rosé"))
+  expect image_key(a) != image_key(b)
+}
+
+test "common words and numbers aren't images" {
+  expect image_key(each("The", "wasn’t", "it's", "I'd", "dreams", "goes", "x", "101")) is none
+}
+
+test "a text's images come once each, in order" {
+  expect images("The Horses ate a horse's hat.").into_list()
+    == [("horse", "horses"), ("ate", "ate"), ("hat", "hat")]
+}
+
+test "any text splits into words that are in order and don't touch" (text: Text) {
+  spans = split(text)
+  expect spans.all(span => span.start < span.end and text.slice(span.start, span.end) is not none)
+  for i in 1..spans.size { expect spans[i - 1].end < spans[i].start }
+  _ = images(text)
+}
