@@ -1,0 +1,36 @@
+// Journals for tests. The generated ones use few words, so that dreams often overlap.
+import time { Date }
+import ./journal { Entry }
+
+pub const today = Date { year: 2027, month: 1, day: 6 }
+
+pub fn days_ago(days: Int) -> Date { today.plus_days(-days) else panic("the date is in range") }
+
+// Numbers the dreams in order. Each is its age in days, and its text.
+pub fn entries(dreams: [(Int, Str)]) -> List<Entry> {
+  List.filled_by(dreams.size, at => Entry {
+    number: at + 1,
+    date: days_ago(dreams[at].0),
+    text: dreams[at].1,
+  })
+}
+
+pub type Image = heron | piano | ladder | moon | attic | snow | uncle
+pub type Age = Int where 0 <= it <= 45
+pub data Sketch { age: Age, first: Image, rest: List<Image> }
+
+pub fn Sketch.has(self, image: Image) -> Bool { @first == image or @rest.first_items(3).has(image) }
+
+pub fn Sketch.text(self) -> Text {
+  var text = "There was the {@first.name}"
+  for image in @rest.first_items(3) { text.add(", and some {image.name}s behind it") }
+  "{text}."
+}
+
+pub fn sketched(sketches: [Sketch]) -> List<Entry> {
+  List.filled_by(sketches.size, at => Entry {
+    number: at + 1,
+    date: days_ago(sketches[at].age),
+    text: sketches[at].text(),
+  })
+}

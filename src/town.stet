@@ -1,0 +1,193 @@
+// The town's landmarks and streets. A town is a function of the journal's entries and nothing else,
+// so a deleted entry can't leave anything behind in it.
+import time { Date }
+import ./journal { Entry }
+import ./words
+
+// An entry, with the images in it.
+pub type Dream { pub readonly entry: Entry, pub readonly images: Map<Text, Text> }
+  claim identical(@images, words.images(@entry.text))
+
+fn Dream.of(entry: Entry) -> Dream { Dream { entry, images: words.images(entry.text) } }
+
+pub data Landmark {
+  key: Text,
+  dreams: List<Size>,  // Positions in the town's dreams, oldest first.
+}
+
+// A landmark's position in its town. It changes when the journal does, so keep a key for longer.
+pub type Place = Size
+
+pub type Town {
+  pub readonly dreams: List<Dream>,        // Oldest first.
+  pub readonly landmarks: List<Landmark>,  // In the order that they were first dreamed.
+  places: Map<Text, Place>,
+}
+  // A landmark stands on two or more dreams, and they're just the ones that have its word.
+  claim every landmark in @landmarks {
+    landmark.dreams.size >= 2 and lists_dreams_of(@dreams, landmark.key, landmark.dreams)
+  }
+
+spec fn lists_dreams_of(dreams: [Dream], key: Str, listed: [Size]) -> Bool {
+  (every at in listed { at < dreams.size and dreams[at].images.has(key) })
+    and (every at in 0..dreams.size {
+      if dreams[at].images.has(key) { listed.has(at) }
+    })
+    and (every i in 1..listed.size { listed[i - 1] < listed[i] })
+}
+
+spec fn recurs(dreams: [Dream], key: Str) -> Bool {
+  any i in 0..dreams.size {
+    any j in 0..i { dreams[i].images.has(key) and dreams[j].images.has(key) }
+  }
+}
+
+pub fn Town.of(entries: [Entry]) -> Town {
+  // The town is made of these entries, all of them, and no others.
+  claim result.dreams.size == entries.size
+  claim every dream in result.dreams { entries.has(dream.entry) }
+  claim every entry in entries {
+    any dream in result.dreams { dream.entry == entry }
+  }
+
+  // Every image that's in two dreams is a landmark.
+  claim every key: Text {
+    if recurs(result.dreams, key) {
+      any landmark in result.landmarks { landmark.key == key }
+    }
+  }
+
+  dreams = dreams_by_date(entries)
+  index = index_by_image(dreams)
+  prove every key: Text {
+    if recurs(dreams, key) { index.has(key) and index[key].size >= 2 }
+  }
+
+  var landmarks = List<Landmark>(), places = Map<Text, Place>()
+  for key, listed in index {
+    invariant every landmark in landmarks {
+      landmark.dreams.size >= 2 and lists_dreams_of(dreams, landmark.key, landmark.dreams)
+    }
+
+    invariant every done, its_dreams in index {
+      _rest.has(done) or its_dreams.size < 2 or any landmark in landmarks { landmark.key == done }
+    }
+
+    if listed.size >= 2 {
+      places[key] = landmarks.size
+      landmarks.push(Landmark { key, dreams: listed })
+    }
+  }
+
+  Town { dreams, landmarks, places }
+}
+
+fn dreams_by_date(entries: [Entry]) -> List<Dream> {
+  claim result.size == entries.size
+  claim every dream in result { entries.has(dream.entry) }
+  claim every entry in entries {
+    any dream in result { dream.entry == entry }
+  }
+
+  entries.sorted_by(entry => entry.date.day_number()).map(entry => Dream.of(entry))
+}
+
+fn index_by_image(dreams: [Dream]) -> Map<Text, List<Size>> {
+  claim every key, listed in result { lists_dreams_of(dreams, key, listed) }
+  claim every dream in dreams {
+    every key, _ in dream.images { result.has(key) }
+  }
+
+  var index = Map<Text, List<Size>>()
+  for at, dream in dreams {
+    invariant every key, listed in index { lists_dreams_of(dreams[..at], key, listed) }
+    invariant every done in dreams[..at] {
+      every key, _ in done.images { index.has(key) }
+    }
+
+    add_to_index(edit index, dream.images, at)
+  }
+
+  index
+}
+
+fn add_to_index(edit index: Map<Text, List<Size>>, images: Map<Text, Text>, at: Size) {
+  claim every key: Text { index.has(key) == ((old index).has(key) or images.has(key)) }
+  claim every key, listed in index {
+    listed == ((old index).get(key) else []) + if images.has(key) { [at] } else { [] }
+  }
+
+  for image, _ in images {
+    invariant every key: Text {
+      index.has(key) == ((old index).has(key) or (images.has(key) and not _rest.has(key)))
+    }
+
+    invariant every key, listed in index {
+      listed
+        == ((old index).get(key) else [])
+          + if images.has(key) and not _rest.has(key) { [at] } else { [] }
+    }
+
+    index.get_or_insert(image, []).push(at)
+  }
+}
+
+pub fn Town.find(self, key: Str) -> Place? { @places.get(key) }
+
+// A landmark's word, as it was spelled in its first dream.
+pub fn Town.word(self, place: Place) -> Text {
+  landmark = @landmarks[place]
+  @dreams[landmark.dreams[0]].images[landmark.key]
+}
+
+pub fn Town.entries_at(self, place: Place) -> List<Entry> {
+  @landmarks[place].dreams.map(at => @dreams[at].entry)
+}
+
+pub fn Town.last_dreamed(self, place: Place) -> Date {
+  dreams = @landmarks[place].dreams
+  @dreams[dreams[dreams.size - 1]].entry.date
+}
+
+// Only `Town.street` makes one. Streets aren't stored, since a long entry has very many.
+pub type Street {
+  pub readonly from: Place,
+  pub readonly to: Place,
+  pub readonly dreams: List<Size>,  // The dreams that both ends are in, oldest first.
+}
+
+pub spec fn Town.has_both(self, dream: Dream, a: Place, b: Place) -> Bool {
+  words.images(dream.entry.text).has(@landmarks[a].key)
+    and words.images(dream.entry.text).has(@landmarks[b].key)
+}
+
+pub fn Town.street(self, from: Place, to: Place) -> Street? {
+  require from < @landmarks.size and to < @landmarks.size
+
+  // Two landmarks share a street exactly when they have shared a dream.
+  claim (result is not none) == (from != to and any dream in @dreams { @has_both(dream, from, to) })
+  claim if result is some(street) {
+    street.from == from
+      and street.to == to
+      and every at in street.dreams { at < @dreams.size and @has_both(@dreams[at], from, to) }
+  }
+
+  if from == to { return none }
+  is_from_rarer = @landmarks[from].dreams.size <= @landmarks[to].dreams.size
+  (rarer, other) = if is_from_rarer { (from, to) } else { (to, from) }
+  dreams = @landmarks[rarer].dreams.filter(at => @dreams[at].images.has(@landmarks[other].key))
+  if dreams.is_empty() { none } else { Street { from, to, dreams } }
+}
+
+// The busiest streets come first, and then those that were dreamed last.
+pub fn Town.streets_from(self, from: Place) -> List<Street> {
+  var streets = List<Street>()
+  for to in 0..@landmarks.size {
+    if @street(from, to) is some(street) { streets.push(street) }
+  }
+
+  streets.sort_by(street => (-street.dreams.size, -street.latest_dream()))
+  streets
+}
+
+pub fn Street.latest_dream(self) -> Size { @dreams[@dreams.size - 1] }
