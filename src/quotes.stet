@@ -1,0 +1,87 @@
+// Quotations. Only this module can make one, and one can only be shown together with its date.
+import time { Date }
+import ./journal { Entry }
+import ./prose
+import ./words { Span }
+
+pub type Quote { phrase: Text, date: Date, is_cut_before: Bool, is_cut_after: Bool }
+
+pub Quote is Equal
+
+pub Quote is Shown {
+  fn text(self) -> Text {
+    before = if @is_cut_before { "…" } else { "" }
+    after = if @is_cut_after { "…" } else { "" }
+    "“{before}{@phrase}{after}” ({prose.date(@date)})"
+  }
+}
+
+// The phrase around the first mention of an image, which the entry has to have.
+pub fn about(entry: Entry, key: Str) -> Quote {
+  // It's an unbroken piece of the entry, byte for byte, and has that entry's date.
+  claim entry.text.contains(result.phrase) and result.date == entry.date
+
+  excerpt = choose_excerpt(entry.text, key)
+  phrase = entry.text[excerpt.span.start..excerpt.span.end]
+  prove appears_at(entry.text.bytes, phrase.bytes, excerpt.span.start)
+
+  Quote {
+    phrase,
+    date: entry.date,
+    is_cut_before: excerpt.is_cut_before,
+    is_cut_after: excerpt.is_cut_after,
+  }
+}
+
+// A side is cut if the phrase stops there only because it was getting long.
+data Excerpt { span: Span, is_cut_before: Bool, is_cut_after: Bool }
+
+// How strongly two neighboring words are separated, weakest first.
+type Pause = slight | conjunction | clause | sentence
+
+const min_phrase_words = 5
+const max_words_each_side = 9
+
+// Takes the words between the nearest pauses, and goes past weak ones while that's too few.
+fn choose_excerpt(text: Str, key: Str) -> Excerpt {
+  spans = words.split(text)
+  center = spans.find_where(span => words.image_key(text[span.start..span.end]) == key)
+    else panic("the entry has the image")
+
+  var first = center, last = center
+  for limit in [Pause.conjunction, Pause.clause, Pause.sentence] {
+    if last - first + 1 >= min_phrase_words { break }
+    while center - first < max_words_each_side
+        and Int(pause_before(text, spans, first)) < Int(limit) {
+      first -= 1
+    }
+
+    while last - center < max_words_each_side
+        and Int(pause_before(text, spans, last + 1)) < Int(limit) {
+      last += 1
+    }
+  }
+
+  start = if first < center and is_joiner(text, spans[first]) { first + 1 } else { first }
+  Excerpt {
+    span: Span { start: spans[start].start, end: spans[last].end },
+    is_cut_before: pause_before(text, spans, first) is :slight,
+    is_cut_after: pause_before(text, spans, last + 1) is :slight,
+  }
+}
+
+fn pause_before(text: Str, spans: [Span], at: Int) -> Pause {
+  if at == 0 or at == spans.size { return :sentence }
+  gap = text[spans[at - 1].end..spans[at].start]
+
+  // Stopping at the writer's own quotation marks keeps them from being confused with ours.
+  if gap.chars.any(char => char is '\n' | '"' | '“' | '”') { return :sentence }
+  if gap is "." | "," | ":" { return :slight }  // As in 3.5 or 10:30.
+  if gap.chars.any(char => char is '.' | '!' | '?' | '…' | '(' | ')') { return :sentence }
+  if gap.chars.any(char => char is ',' | ';' | ':' | '—' | '–' | '-') { return :clause }
+  if is_joiner(text, spans[at]) { :conjunction } else { :slight }
+}
+
+fn is_joiner(text: Str, word: Span) -> Bool {
+  text[word.start..word.end].lower_ascii() is "and" | "but" | "then" | "while" | "because"
+}

@@ -1,0 +1,34 @@
+import ./samples
+
+fn quote(text: Str, key: Str) -> Text { "{about(samples.entries([(3, text)])[0], key)}" }
+
+test "a quotation is the clause around the word, with its date" {
+  expect quote("It rained. I fed the Herons by hand, and they thanked me for it.", "heron")
+    == "“I fed the Herons by hand” (3 January 2027)"
+  expect quote("I ran down the stairs and the piano was not there", "piano")
+    == "“the piano was not there” (3 January 2027)"
+  expect quote("The 10:30 train left without me!", "train")
+    == "“The 10:30 train left without me” (3 January 2027)"
+}
+
+test "a short clause takes in its neighbors, but not another sentence" {
+  expect quote("No. Salt, pepper and snow. Yes.", "pepper")
+    == "“Salt, pepper and snow” (3 January 2027)"
+  expect quote(`She said "heron" to me`, "heron") == "“heron” (3 January 2027)"
+}
+
+test "a long clause is cut, and says so" {
+  nine = "1 2 3 4 5 6 7 8 9"
+  expect quote("not {nine} heron {nine} 10", "heron") == "“…{nine} heron {nine}…” (3 January 2027)"
+}
+
+test "a quotation is made of whole words, and has its image" (pieces: List<Text>) {
+  text = pieces.join(" heron ")
+  all_words = words.split(text)
+  for key, _ in words.images(text) {
+    span = choose_excerpt(text, key).span
+    expect all_words.any(word => word.start == span.start)
+    expect all_words.any(word => word.end == span.end)
+    expect words.images(text[span.start..span.end]).has(key)
+  }
+}
