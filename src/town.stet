@@ -134,6 +134,11 @@ fn add_to_index(edit index: Map<Text, List<Size>>, images: Map<Text, Text>, at: 
 
 pub fn Town.find(self, key: Str) -> Place? { @places.get(key) }
 
+// The landmarks in one dream.
+pub fn Town.places_in(self, dream: Size) -> List<Place> {
+  @dreams[dream].images.filter_map((key, _) => @find(key))
+}
+
 // A landmark's word, as it was spelled in its first dream.
 pub fn Town.word(self, place: Place) -> Text {
   landmark = @landmarks[place]
