@@ -27,6 +27,7 @@ pub type Town {
   claim every landmark in @landmarks {
     landmark.dreams.size >= 2 and lists_dreams_of(@dreams, landmark.key, landmark.dreams)
   }
+  claim every key, place in @places { place < @landmarks.size and @landmarks[place].key == key }
 
 spec fn lists_dreams_of(dreams: [Dream], key: Str, listed: [Size]) -> Bool {
   (every at in listed { at < dreams.size and dreams[at].images.has(key) })
@@ -67,6 +68,10 @@ pub fn Town.of(entries: [Entry]) -> Town {
   for key, listed in index {
     invariant every landmark in landmarks {
       landmark.dreams.size >= 2 and lists_dreams_of(dreams, landmark.key, landmark.dreams)
+    }
+
+    invariant every done, place in places {
+      place < landmarks.size and landmarks[place].key == done
     }
 
     invariant every done, its_dreams in index {
@@ -136,6 +141,11 @@ pub fn Town.find(self, key: Str) -> Place? { @places.get(key) }
 
 // The landmarks in one dream.
 pub fn Town.places_in(self, dream: Size) -> List<Place> {
+  require dream < @dreams.size
+  claim every place in result {
+    place < @landmarks.size and @dreams[dream].images.has(@landmarks[place].key)
+  }
+
   @dreams[dream].images.filter_map((key, _) => @find(key))
 }
 
