@@ -19,3 +19,29 @@ pub fn wrap(text: Str, indent: Str = "") -> List<Text> {
 
 expect wrap("one\ttwo\n\u{1b}[2J", "  ") == ["  one two", "  \u{fffd}[2J"]
 expect wrap("{"x".repeat(76)} a b") == ["{"x".repeat(76)} a", "b"]
+
+pub fn capitalized(word: Str) -> Text {
+  var text = ""
+  for char in word.chars {
+    text.push_char(if text.is_empty() { unicode.title_char(char) } else { char })
+  }
+
+  text
+}
+
+expect capitalized("éclair") == "Éclair"
+
+pub fn dreams(count: Int) -> Text { count.with_noun("dream", "dreams") }
+
+// Names the first few, and counts the rest.
+pub fn series(names: [Text], most: Size = 6) -> Text {
+  if names.size > most + 1 {
+    return "{names[..most].join(", ")} and {names.size - most} others"
+  }
+
+  if names.size < 2 { return names.join("") }
+  "{names[..names.size - 1].join(", ")} and {names[names.size - 1]}"
+}
+
+expect series(["a"]) == "a" and series(["a", "b", "c"], most: 2) == "a, b and c"
+expect series(["a", "b", "c", "d"], most: 2) == "a, b and 2 others"

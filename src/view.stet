@@ -1,0 +1,70 @@
+// The town as it looks on one day, and the names of things in it.
+import time { Date }
+import unicode
+import ./journal { Entry }
+import ./layout { Layout }
+import ./mist { Mist }
+import ./neighborhoods { Neighborhood }
+import ./prose
+import ./quotes { Quote }
+import ./scenery
+import ./town { Place, Street, Town }
+import ./words
+
+pub type View { pub readonly town: Town, pub readonly layout: Layout, pub today: Date }
+
+pub fn View.of(entries: [Entry], today: Date) -> View {
+  built = Town.of(entries)
+  View { town: built, layout: Layout.of(built), today }
+}
+
+// The landmark that a typed word means.
+pub fn View.find(self, word: Str) -> Place? { @town.find(try words.image_key(word)) }
+
+pub fn View.key(self, place: Place) -> Str { @town.landmarks[place].key }
+
+pub fn View.name(self, place: Place) -> Text { prose.capitalized(@town.word(place)) }
+
+pub fn View.mist_over(self, place: Place) -> Mist { mist.over(@town, place, @today) }
+
+pub fn View.quote(self, place: Place, dream: Size) -> Quote {
+  quotes.about(@town.dreams[dream].entry, @key(place))
+}
+
+pub fn View.neighborhood_name(self, neighborhood: Neighborhood) -> Text {
+  heart = neighborhood.members[0]
+  if neighborhood.members.size == 1 { return "{@name(heart)} Rock" }
+  kinds = ["Quarter", "Wharf", "Heights", "Green", "Hollow", "Fields", "Commons"]
+  "{@name(heart)} {scenery.pick(kinds, "around {@key(heart)}")}"
+}
+
+// A street is named for something else in the first dream that its two ends shared.
+pub fn View.street_name(self, street: Street) -> Text {
+  kind = match street.dreams.size {
+    1 => "Lane"
+    2 | 3 => "Street"
+    else => "Avenue"
+  }
+
+  ends = [@key(street.from), @key(street.to)].sorted()
+  signs = @passing_things(@town.dreams[street.dreams[0]].entry.text)
+  if signs.is_empty() {
+    return "{ends.map(key => prose.capitalized(key)).join("-")} {kind}"
+  }
+
+  "{prose.capitalized(scenery.pick(signs.map(sign => sign[..]), ends.join(" ")))} {kind}"
+}
+
+// The images that never became landmarks. Those after an article are seldom verbs.
+fn View.passing_things(self, text: Str) -> List<Text> {
+  written = words.split(text).map(span => text[span.start..span.end])
+  var things = List<Text>()
+  for at in 1..written.size {
+    if unicode.lower(written[at - 1]) is not "a" | "an" | "the" | "my" | "of" { continue }
+    if words.image_key(written[at]) is some(key) and @town.find(key) is none {
+      things.push(words.spelling(written[at]))
+    }
+  }
+
+  things
+}
