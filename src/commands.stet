@@ -2,12 +2,16 @@
 // a command only if all of it fits one.
 import time { Date }
 import unicode
+import ./layout { Direction }
+import ./swimmer { Move }
+import ./words
 
 pub type Command =
   | nothing
   | help
   | list_entries
   | read_entry(Int)
+  | move(Move)
   | leave
   | dated_dream(Date, Text)
   | sentence(Text)
@@ -23,14 +27,44 @@ pub fn parse(line: Str, today: Date) -> Command {
   }
 
   lower = unicode.lower(text)
-  words = unicode.words(lower)
-  match words {
+  typed = unicode.words(lower)
+  if parse_move(typed) is some(move) { return :move(move) }
+  match typed {
     [] => :nothing
     ["help" | "?"] => :help
     ["journal"] => :list_entries
     ["read", word] if entry_number(word) is some(number) => :read_entry(number)
     ["wake" | "leave" | "quit" | "exit" | "q"] | ["wake", "up"] => :leave
-    else => if words.size >= min_sentence_words { :sentence(text) } else { :unknown(text) }
+    else => if typed.size >= min_sentence_words { :sentence(text) } else { :unknown(text) }
+  }
+}
+
+fn parse_move(typed: [Str]) -> Move? {
+  match typed {
+    ["swim"] | ["swim", "on"] => :wander
+    ["look" | "l"] => :look
+    ["streets"] => :streets
+    ["land" | "dive"] => :land
+    ["more"] => :more
+    [word] => :stroke(try parse_direction(word))
+    ["swim" | "go", word] if parse_direction(word) is some(direction) => :stroke(direction)
+    ["swim" | "go" | "look", ..] => :swim_to(try parse_place(typed[1..]))
+    ["land", ..] => :land_at(try parse_place(typed[1..]))
+    else => none
+  }
+}
+
+fn parse_direction(word: Str) -> Direction? {
+  Direction.all.first_where(direction => word == direction.name or word == direction.short)
+}
+
+// Punctuation makes it a sentence, so "Go to the attic." begins a dream.
+fn parse_place(typed: [Str]) -> Text? {
+  match typed {
+    [word] | ["to" | "at" | "on" | "the", word] | ["to" | "at" | "on", "the", word] => {
+      if words.split(word) is [span] and span.end - span.start == word.size { word } else { none }
+    }
+    else => none
   }
 }
 

@@ -1,10 +1,34 @@
 // What the swimmer sees. `turn` counts the moves so far, so that a second look reads differently
 // and brings up other phrases.
+import ./journal { Entry }
 import ./layout { Direction, Spot }
 import ./prose
 import ./scenery { pick }
 import ./town { Place, Street }
 import ./view { View }
+
+pub const no_town =
+  "There's only open water so far. A landmark rises when a word comes back in a second dream."
+
+pub fn takeoff(view: View) -> Text {
+  landmarks = view.town.landmarks.size.with_noun("landmark", "landmarks")
+  "You lean out of the window, find the air as thick as water, and push off. The town spreads out "
+    + "beneath you: {landmarks}, all yours. (Try swim, north, land or map, and wake to leave.)"
+}
+
+pub fn landing(view: View, place: Place) -> Text {
+  descent = match view.mist_over(place) {
+    :clear => "You let your feet sink, and touch down at"
+    :wreathed => "You sink through wet wisps, and touch down at"
+    :sunk => "You take a breath, dive into the white, and feel your way down to"
+  }
+
+  "{descent} {view.name(place)}. It keeps {prose.dreams(view.town.landmarks[place].dreams.size)}."
+}
+
+pub fn entry(shown: Entry) -> List<Text> {
+  ["Entry {shown.number}, {prose.date(shown.date)}"] + prose.wrap(shown.text, indent: "  | ")
+}
 
 pub fn below(view: View, spot: Spot, turn: Int) -> List<Text> {
   place = view.layout.place_at(spot) else return [open_water(view, spot, turn)]

@@ -20,6 +20,8 @@ pub fn wrap(text: Str, indent: Str = "") -> List<Text> {
 expect wrap("one\ttwo\n\u{1b}[2J", "  ") == ["  one two", "  \u{fffd}[2J"]
 expect wrap("{"x".repeat(76)} a b") == ["{"x".repeat(76)} a", "b"]
 
+pub fn paragraphs(texts: [Text]) -> List<Text> { wrap(texts.join("\n\n")) }
+
 pub fn capitalized(word: Str) -> Text {
   var text = ""
   for char in word.chars {

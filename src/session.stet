@@ -6,26 +6,52 @@ import unicode
 import zone
 import ./commands { Command }
 import ./journal { Entry, Journal }
+import ./narration
 import ./prose
 import ./storage
+import ./swimmer { Swimmer }
+import ./view { View }
 
 const help = """
   Type a dream in a few sentences, and end it with a blank line.
   For another morning, begin it with a date, as in 2027-01-03: or yesterday:
 
+    swim              take off, or follow a street to somewhere new
+    swim to heron     make for a landmark
+    north, se, ...    take one stroke
+    look              look down again
+    streets           list every street from here
+    land              touch down, and reread the dreams that built this place
     journal           list your entries
     read 3            read entry 3
     wake              leave
   """
 
-pub type Session { folder: Path, fixed_date: Date?, input: io.Reader, journal: Journal }
+pub type Session {
+  folder: Path,
+  fixed_date: Date?,
+  input: io.Reader,
+  journal: Journal,
+  view: View,
+  swimmer: Swimmer,
+}
 
 pub fn run(folder: Path, fixed_date: Date?) {
-  var session = Session { folder, fixed_date, input: io.stdin(), journal: storage.load(folder) }
+  journal = storage.load(folder)
+  view = View.of(journal.entries, today(fixed_date))
+  var session = Session {
+    folder,
+    fixed_date,
+    input: io.stdin(),
+    journal,
+    view,
+    swimmer: Swimmer.new(),
+  }
+
   session.greet()
   while session.read_line() is some(line) {
     session.refresh()
-    if session.answer(commands.parse(line, session.today())) is :leave { break }
+    if session.answer(commands.parse(line, session.view.today)) is :leave { break }
   }
 
   say("You wake.")
@@ -38,24 +64,29 @@ fn Session.answer(edit self, command: Command) -> Next {
     :nothing => return :stay
     :help => Console.print(help)
     :list_entries => @list_entries()
-    :read_entry(number) => if @find_entry(number) is some(entry) { show_entry(entry) }
+    :read_entry(number) => if @find_entry(number) is some(entry) { print(narration.entry(entry)) }
+    :move(move) => print(@swimmer.make(move, @view))
     :leave => return :leave
     :dated_dream(date, start) => @write_dream(date, start)
-    :sentence(start) => @write_dream(@today(), start)
-    :unknown(_) => say("That isn't a command. Type help, or put today: before a very short dream.")
+    :sentence(start) if @swimmer.spot() is none => @write_dream(@view.today, start)
+    :unknown(word) if @view.find(word) is not none => print(@swimmer.make(:swim_to(word), @view))
+    :sentence(_) | :unknown(_) =>
+      say("That isn't a command. Type help, or put today: before it if it's a dream.")
   }
 
   Console.print("")
   :stay
 }
 
-fn say(text: Str, indent: Str = "") {
-  for row in prose.wrap(text, indent) { Console.print(row) }
+fn say(text: Str) { print(prose.wrap(text)) }
+
+fn print(lines: [Text]) {
+  for line in lines { Console.print(line) }
 }
 
 // The clock is read each time, since a window may be left open overnight.
-fn Session.today(self) -> Date {
-  @fixed_date else zone.local(system.time_zone()).to_local(Clock.now()).date
+fn today(fixed_date: Date?) -> Date {
+  fixed_date else zone.local(system.time_zone()).to_local(Clock.now()).date
 }
 
 fn Session.read_line(edit self) -> Text? {
@@ -67,15 +98,23 @@ fn Session.read_line(edit self) -> Text? {
 }
 
 // Another window may have written or deleted an entry.
-fn Session.refresh(edit self) { @journal = storage.load(@folder) }
+fn Session.refresh(edit self) {
+  @view.today = today(@fixed_date)
+  journal = storage.load(@folder)
+  if journal.entries == @journal.entries { return }
+
+  rebuilt = View.of(journal.entries, @view.today)
+  @swimmer.follow(@view, rebuilt)
+  @journal = journal
+  @view = rebuilt
+}
 
 fn Session.greet(self) {
-  today = @today()
-  say("SWIMMING OVER DREAM TOWN, {prose.date(today)}")
-  if @journal.entries.any(entry => entry.date == today) {
-    say("This morning's dream is written down. (Type help for the commands.)")
+  say("SWIMMING OVER DREAM TOWN, {prose.date(@view.today)}")
+  if @journal.entries.any(entry => entry.date == @view.today) {
+    say("This morning's dream is written down. (Type swim, or help.)")
   } else {
-    say("What did you dream last night? (Or type help.)")
+    say("What did you dream last night? (Or type swim, or help.)")
   }
 
   Console.print("")
@@ -84,7 +123,7 @@ fn Session.greet(self) {
 fn Session.write_dream(edit self, date: Date, start: Str) {
   say("(Go on, or end with a blank line. To drop this dream, type cancel.)")
   text = @read_dream(start) else return say("Nothing was written down.")
-  if date.is_after(@today()) {
+  if date.is_after(@view.today) {
     return say("{prose.date(date)} hasn't come yet, so nothing was written down.")
   }
 
@@ -108,16 +147,13 @@ fn Session.read_dream(edit self, start: Str) -> Text? {
 
 fn Session.list_entries(self) {
   if @journal.entries.is_empty() { say("The journal is empty.") }
-  for entry in @journal.entries.sorted_by(entry => entry.date.day_number()) { show_entry(entry) }
+  for entry in @journal.entries.sorted_by(entry => entry.date.day_number()) {
+    print(narration.entry(entry))
+  }
 }
 
 fn Session.find_entry(self, number: Int) -> Entry? {
   entry = @journal.find(number)
   if entry is none { say("There's no entry {number}.") }
   entry
-}
-
-fn show_entry(entry: Entry) {
-  say("Entry {entry.number}, {prose.date(entry.date)}")
-  say(entry.text, indent: "  | ")
 }
