@@ -44,6 +44,8 @@ fn parse_move(typed: [Str]) -> Move? {
     ["swim"] | ["swim", "on"] => :wander
     ["look" | "l"] => :look
     ["streets"] => :streets
+    ["map"] => :map
+    ["town"] => :directory
     ["land" | "dive"] => :land
     ["more"] => :more
     [word] => :stroke(try parse_direction(word))

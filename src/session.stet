@@ -21,6 +21,8 @@ const help = """
     north, se, ...    take one stroke
     look              look down again
     streets           list every street from here
+    map               draw what's near
+    town              list the neighborhoods and their landmarks
     land              touch down, and reread the dreams that built this place
     journal           list your entries
     read 3            read entry 3

@@ -1,4 +1,5 @@
 // Where the swimmer is, and what each move does. Every move returns the lines to print.
+import ./chart
 import ./layout { Direction, Spot }
 import ./narration
 import ./prose
@@ -11,6 +12,8 @@ pub type Move =
   | swim_to(Text)
   | look
   | streets
+  | map
+  | directory
   | land
   | land_at(Text)
   | more
@@ -49,11 +52,17 @@ pub fn Swimmer.make(edit self, move: Move, view: View) -> List<Text> {
     :wander => @fly_to(view, @next_sight(view))
     :stroke(direction) => @stroke(view, direction)
     :swim_to(word) => @fly_to(view, view.find(word) else return no_such_place(word))
-    :look => @arrive(view, @spot() else view.layout.spots[@next_sight(view)], [])
+    :look => @arrive(view, @viewpoint(view), [])
     :streets => {
       place = @place(view) else return prose.wrap("Streets begin at landmarks. Swim to one first.")
       prose.wrap(narration.streets(view, place, most: view.town.landmarks.size))
     }
+    :map => {
+      spot = @viewpoint(view)
+      takeoff = if @position is :in_bed { @arrive(view, spot, []) + [""] } else { [] }
+      takeoff + chart.draw(view, spot)
+    }
+    :directory => chart.directory(view)
     :land => @land(view, @place(view) else return prose.wrap("There's nothing to land on here."))
     :land_at(word) => @land(view, view.find(word) else return no_such_place(word))
     :more => @read_on(view)
@@ -62,6 +71,11 @@ pub fn Swimmer.make(edit self, move: Move, view: View) -> List<Text> {
 
 fn no_such_place(word: Str) -> List<Text> {
   prose.wrap("No landmark is called {word}. Type town for the ones that there are.")
+}
+
+// Where the swimmer is, or is about to take off for.
+fn Swimmer.viewpoint(edit self, view: View) -> Spot {
+  @spot() else view.layout.spots[@next_sight(view)]
 }
 
 // Follows the busiest street to somewhere new, or else makes for the freshest place that's unseen.
