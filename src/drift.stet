@@ -8,8 +8,10 @@ const lately_days = 14
 // Counts of the dreams in one period.
 pub data Tally { first: Int, second: Int, both: Int }
 
+pub fn Tally.either(self) -> Int { @first + @second - @both }
+
 fn Tally.closeness(self) -> F64 {
-  if @both == 0 { 0.0 } else { F64(@both) / F64(@first + @second - @both) }
+  if @both == 0 { 0.0 } else { F64(@both) / F64(@either()) }
 }
 
 pub data Drift {

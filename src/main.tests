@@ -52,6 +52,20 @@ test "a dream is dated when it's typed, in a window that was left open" with sce
   })
 }
 
+test "leaving brings a question about two places that have drifted together" with scenarios {
+  with_tool(() => {
+    expect sitting("2026-11-01: A heron.\n\n2026-11-02: A piano.")
+      .ends_with("no question for you yet.")
+    _ = sitting("yesterday: The heron played the piano.")
+    farewell = sitting(each("wake\njournal", "swim\nquit", ""))
+    expect farewell.contains(
+      "You wake. Heron and Piano have drifted together. They've shared 1 dream in the last two weeks, "
+        + "though they had always kept apart. You wrote “The heron played the piano” (5 January 2027)."
+    )
+    expect farewell.ends_with("?")
+  })
+}
+
 test "a damaged journal is reported and left alone" with scenarios {
   with_tool(() => {
     _ = sitting("today: A heron.")

@@ -1,5 +1,6 @@
 // What the swimmer sees. `turn` counts the moves so far, so that a second look reads differently
 // and brings up other phrases.
+import ./drift
 import ./journal { Entry }
 import ./layout { Direction, Spot }
 import ./prose
@@ -144,6 +145,38 @@ pub fn across(view: View, from: Place, to: Place) -> Text {
   "You've never dreamed {view.name(from)} and {view.name(to)} together, so there's no street to "
     + "follow. You strike out through open air."
 }
+
+pub fn parting_question(view: View) -> List<Text> {
+  found = drift.find(view.town, view.today) else return [
+    "No two places have drifted together lately, so the town has no question for you yet.",
+  ]
+
+  (first, second) = (view.name(found.first), view.name(found.second))
+  history = if found.before.both > 0 {
+    "having met in only {found.before.both} of their {found.before.either()} before that"
+  } else if found.are_both_old() {
+    "though they had always kept apart"
+  } else {
+    "and never had before"
+  }
+
+  question = pick(questions, "{first} {second}", view.today.day_number().abs())
+  [
+    "{first} and {second} have drifted together. They've shared {prose.dreams(found.lately.both)} in "
+      + "the last two weeks, {history}. You wrote {both_quoted(view, found.first, found.second, found.dream)}.",
+    question.replace("<1>", first).replace("<2>", second),
+  ]
+}
+
+const questions: List<Str> = [
+  "What do <1> and <2> know about each other that you don't?",
+  "Which of them moved, <1> or <2>, and what was it moving away from?",
+  "Where in your waking life do <1> and <2> stand this close?",
+  "If you left <1> and <2> alone together tonight, what would they talk about?",
+  "What used to stand between <1> and <2>?",
+  "If one of them had to sink, <1> or <2>, which would you dive for?",
+  "Who would you expect to meet on the street between <1> and <2>?",
+]
 
 fn both_quoted(view: View, a: Place, b: Place, dream: Size) -> Text {
   (first, second) = (view.quote(a, dream), view.quote(b, dream))

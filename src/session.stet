@@ -26,7 +26,7 @@ const help = """
     land              touch down, and reread the dreams that built this place
     journal           list your entries
     read 3            read entry 3
-    wake              leave
+    wake              leave, with a question to take along
   """
 
 pub type Session {
@@ -56,7 +56,8 @@ pub fn run(folder: Path, fixed_date: Date?) {
     if session.answer(commands.parse(line, session.view.today)) is :leave { break }
   }
 
-  say("You wake.")
+  session.refresh()
+  print(prose.paragraphs(["You wake."] + narration.parting_question(session.view)))
 }
 
 type Next = stay | leave
