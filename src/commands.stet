@@ -11,6 +11,7 @@ pub type Command =
   | help
   | list_entries
   | read_entry(Int)
+  | delete_entry(Int)
   | move(Move)
   | leave
   | dated_dream(Date, Text)
@@ -34,6 +35,7 @@ pub fn parse(line: Str, today: Date) -> Command {
     ["help" | "?"] => :help
     ["journal"] => :list_entries
     ["read", word] if entry_number(word) is some(number) => :read_entry(number)
+    ["delete", word] if entry_number(word) is some(number) => :delete_entry(number)
     ["wake" | "leave" | "quit" | "exit" | "q"] | ["wake", "up"] => :leave
     else => if typed.size >= min_sentence_words { :sentence(text) } else { :unknown(text) }
   }

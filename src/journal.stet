@@ -24,6 +24,18 @@ pub fn Journal.add(edit self, date: Date, text: Str) -> Entry {
   entry
 }
 
+// Returns false if there's no such entry.
+pub fn Journal.remove(edit self, number: Int) -> Bool {
+  claim result == (old @entries).any(entry => entry.number == number)
+  claim every entry in @entries { entry.number != number and (old @entries).has(entry) }
+  claim every entry in old @entries { entry.number == number or @entries.has(entry) }
+  claim @next_number == old @next_number
+
+  at = @entries.find_where(entry => entry.number == number) else return false
+  _ = @entries.remove(at)
+  true
+}
+
 pub fn Journal.find(self, number: Int) -> Entry? {
   @entries.first_where(entry => entry.number == number)
 }

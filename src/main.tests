@@ -1,7 +1,8 @@
 // These tests run the real main on a simulated machine.
 import tasks
 import server/scenarios {
-  check_all_or_nothing, check_concurrent, read_file, run_command, start_command, write_file,
+  becomes_true, check_all_or_nothing, check_concurrent, read_file, run_command, start_command,
+  write_file,
 }
 
 const arguments = "--journal j --today 2027-01-06"
@@ -63,6 +64,35 @@ test "leaving brings a question about two places that have drifted together" wit
         + "though they had always kept apart. You wrote “The heron played the piano” (5 January 2027)."
     )
     expect farewell.ends_with("?")
+  })
+}
+
+test "deleting an entry takes its landmarks, streets and words with it" with scenarios {
+  with_tool(() => {
+    _ = sitting("today: A heron, a piano.\n\ntoday: A heron, a moon.\n\ntoday: A moon.")
+    expect sitting("today: A piano on the secret moon.").contains("Piano rises from the water.")
+    expect sitting(each("delete 4\nno", "delete 4")).contains("Entry 4 is kept.")
+
+    (_, some(after)) = sitting("land at piano\ndelete 4\nyes\nmore\nlook\ntown\njournal")
+        .cut_text("Entry 4 is deleted. Piano dissolves, leaving no trace.")
+      else panic("the deletion is reported")
+    expect not after.contains("Piano") and not after.contains("secret")
+    expect not (read_file("j/journal.json") else "secret").contains("secret")
+    expect sitting("today: Snow.").contains("Saved as entry 5")
+  })
+}
+
+test "an entry that's deleted in one window is gone from another" with scenarios {
+  with_tool(() => {
+    _ = sitting("today: A heron.\n\ntoday: A secret heron.")
+    window = start_command(arguments)
+    window.type_text("delete 2\n")
+    expect becomes_true(1s, () => window.stdout().contains("Type yes or no."))
+    _ = sitting("delete 2\nyes\ntoday: A piano.")
+    window.type_text("yes\nswim\nread 3\nwake\n")
+    expect window.wait_for_exit(1m) == 0
+    expect window.stdout().contains("Entry 2 was already deleted.")
+    expect window.stdout().contains("only open water") and window.stdout().contains("| A piano.")
   })
 }
 

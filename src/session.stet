@@ -7,6 +7,7 @@ import zone
 import ./commands { Command }
 import ./journal { Entry, Journal }
 import ./narration
+import ./news
 import ./prose
 import ./storage
 import ./swimmer { Swimmer }
@@ -26,6 +27,7 @@ const help = """
     land              touch down, and reread the dreams that built this place
     journal           list your entries
     read 3            read entry 3
+    delete 3          delete entry 3, and all that stood on it alone
     wake              leave, with a question to take along
   """
 
@@ -68,6 +70,7 @@ fn Session.answer(edit self, command: Command) -> Next {
     :help => Console.print(help)
     :list_entries => @list_entries()
     :read_entry(number) => if @find_entry(number) is some(entry) { print(narration.entry(entry)) }
+    :delete_entry(number) => @delete_entry(number)
     :move(move) => print(@swimmer.make(move, @view))
     :leave => return :leave
     :dated_dream(date, start) => @write_dream(date, start)
@@ -130,8 +133,10 @@ fn Session.write_dream(edit self, date: Date, start: Str) {
     return say("{prose.date(date)} hasn't come yet, so nothing was written down.")
   }
 
+  before = copy @view
   entry = storage.change(@folder, (edit journal) => journal.add(date, text))
   say("Saved as entry {entry.number}, {prose.date(entry.date)}.")
+  @tell_news(before)
 }
 
 // Returns none if the dream is empty or canceled.
@@ -146,6 +151,24 @@ fn Session.read_dream(edit self, start: Str) -> Text? {
   }
 
   if lines.is_empty() { none } else { lines.join("\n") }
+}
+
+fn Session.delete_entry(edit self, number: Int) {
+  entry = @find_entry(number) else return
+  print(narration.entry(entry))
+  say("Delete this entry for good? Type yes or no.")
+  reply = @read_line() else ""
+  if reply.trim().lower_ascii() is not "yes" | "y" { return say("Entry {number} is kept.") }
+
+  before = copy @view
+  was_there = storage.change(@folder, (edit journal) => journal.remove(number))
+  say(if was_there { "Entry {number} is deleted." } else { "Entry {number} was already deleted." })
+  @tell_news(before)
+}
+
+fn Session.tell_news(edit self, before: View) {
+  @refresh()
+  for sentence in news.between(before, @view) { say(sentence) }
 }
 
 fn Session.list_entries(self) {
