@@ -1,0 +1,50 @@
+#!/usr/bin/env python3
+"""Runs every command of the built program, $PROGRAM, on thirty years of dreams and on huge entries.
+
+Each quotation that it prints is looked up in the entries of its date.
+"""
+import collections, datetime, itertools, json, os, random, re, subprocess, time
+
+TODAY = datetime.date(2027, 1, 6)
+COMMANDS = "swim swim swim map town streets n se look land more journal".split()
+rng = random.Random(1)
+syllables = [c + v for c in "bdfklmnprtvz" for v in "aeiou"]
+vocabulary = ["".join(s) for s in rng.sample(list(itertools.product(syllables, repeat=3)), 8000)]
+weights = list(itertools.accumulate(1 / (rank + 10) for rank in range(len(vocabulary))))
+
+
+def sentence():
+    return "The " + " the ".join(rng.choices(vocabulary, cum_weights=weights, k=6)) + "."
+
+
+def visit(name, dreams):
+    os.mkdir(name, 0o700)
+    entries = [{"number": n, "date": str(d), "text": t} for n, (d, t) in enumerate(dreams, 1)]
+    with open(f"{name}/journal.json", "w") as file:
+        json.dump({"entries": entries, "next_number": len(entries) + 1}, file)
+
+    lines = ["today: Hm.", "", *COMMANDS, f"delete {len(entries) + 1}", "yes", "wake"]
+    started = time.monotonic()
+    printed = subprocess.run(
+        [os.environ["PROGRAM"], "--journal", name, "--today", str(TODAY)],
+        input="\n".join(lines), capture_output=True, text=True, check=True, timeout=120,
+    ).stdout
+    print(f"{name}: {time.monotonic() - started:.1f} s")
+
+    written = collections.defaultdict(list)
+    for date, text in dreams:
+        written[f"{date.day} {date:%B %Y}"].append(text)
+    quotations = re.findall(r"“…?(.*?)…?” \((.*?)\)", " ".join(printed.split()))
+    assert len(quotations) == printed.count("“") > 5
+    for phrase, date in quotations:
+        assert any(phrase in text for text in written[date]), (phrase, date)
+    assert "is deleted." in printed and "have drifted together." in " ".join(printed.split())
+
+
+def days_ago(days):
+    return TODAY - datetime.timedelta(days)
+
+
+visit("decades", [(days_ago(n), " ".join(sentence() for _ in range(5))) for n in range(11000)])
+essay = " ".join(sentence() for _ in range(1000))
+visit("essays", [(days_ago(1), essay), (days_ago(0), essay)])
