@@ -14,7 +14,7 @@ pub type Command =
   | delete_entry(Int)
   | move(Move)
   | leave
-  | dated_dream(Date, Text)
+  | dated_dream(Date?, Text)  // The date is none if it was mistyped.
   | sentence(Text)
   | unknown(Text)
 
@@ -23,8 +23,8 @@ const min_sentence_words = 3
 
 pub fn parse(line: Str, today: Date) -> Command {
   text = unicode.trim(line)
-  if text.cut(':') is (label, some(rest)) and parse_date(label, today) is some(date) {
-    return :dated_dream(date, unicode.trim(rest))
+  if text.cut(':') is (label, some(rest)) and is_date_label(label.trim()) {
+    return :dated_dream(parse_date(label, today), unicode.trim(rest))
   }
 
   lower = unicode.lower(text)
@@ -34,8 +34,10 @@ pub fn parse(line: Str, today: Date) -> Command {
     [] => :nothing
     ["help" | "?"] => :help
     ["journal"] => :list_entries
-    ["read", word] if entry_number(word) is some(number) => :read_entry(number)
-    ["delete", word] if entry_number(word) is some(number) => :delete_entry(number)
+    ["read", word] | ["read", "entry", word] if entry_number(word) is some(number) =>
+      :read_entry(number)
+    ["delete", word] | ["delete", "entry", word] if entry_number(word) is some(number) =>
+      :delete_entry(number)
     ["wake" | "leave" | "quit" | "exit" | "q"] | ["wake", "up"] => :leave
     else => if typed.size >= min_sentence_words { :sentence(text) } else { :unknown(text) }
   }
@@ -70,6 +72,13 @@ fn parse_place(typed: [Str]) -> Text? {
     }
     else => none
   }
+}
+
+// This accepts 2027-02-30 and 3/1/27, which mustn't be filed under today as part of a dream.
+fn is_date_label(label: Str) -> Bool {
+  if label.lower_ascii() is "today" | "yesterday" { return true }
+  parts = label.replace("/", "-").replace(".", "-")
+  parts.count("-") == 2 and parts.split('-').all(part => part.parse_digits(10) is not none)
 }
 
 fn parse_date(label: Str, today: Date) -> Date? {

@@ -37,8 +37,18 @@ test "typos, canceled dreams and dreams of the future aren't saved" with scenari
     expect sitting("show me everything\ncancel").contains("Nothing was written down.")
     expect sitting("today:\n\n").contains("Nothing was written down.")
     expect sitting("2027-01-07: A heron.").contains("7 January 2027 hasn't come yet")
+    expect sitting("2026-02-30: A heron.\nIt wore my coat.").contains("That isn't a date")
+    expect sitting("3/1/27: A heron.").contains("That isn't a date")
+    expect sitting("delete entry 1").contains("There's no entry 1.")
     expect run_command(arguments, input: [0xff, '\n']).stdout.contains("isn't UTF-8")
     expect read_file("j/journal.json") is none
+  })
+}
+
+test "swim ends a dream, and isn't written into it" with scenarios {
+  with_tool(() => {
+    expect sitting("A heron stood there.\nswim\nread 1")
+      .contains("second dream. Entry 1, 6 January 2027 | A heron stood there. You wake.")
   })
 }
 

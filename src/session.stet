@@ -38,6 +38,7 @@ pub type Session {
   journal: Journal,
   view: View,
   swimmer: Swimmer,
+  unread_line: Text? = none,
 }
 
 pub fn run(folder: Path, fixed_date: Date?) {
@@ -96,6 +97,7 @@ fn today(fixed_date: Date?) -> Date {
 }
 
 fn Session.read_line(edit self) -> Text? {
+  if @unread_line.take() is some(line) { return line }
   loop {
     line = try @input.read_line()
     if line.utf8() is some(text) { return text }
@@ -126,9 +128,11 @@ fn Session.greet(self) {
   Console.print("")
 }
 
-fn Session.write_dream(edit self, date: Date, start: Str) {
+fn Session.write_dream(edit self, typed_date: Date?, start: Str) {
   say("(Go on, or end with a blank line. To drop this dream, type cancel.)")
   text = @read_dream(start) else return say("Nothing was written down.")
+  date =
+    typed_date else return say("That isn't a date like {@view.today}, so nothing was written down.")
   if date.is_after(@view.today) {
     return say("{prose.date(date)} hasn't come yet, so nothing was written down.")
   }
@@ -147,6 +151,13 @@ fn Session.read_dream(edit self, start: Str) -> Text? {
     text = unicode.trim(line)
     if text.is_empty() { break }
     if text.equals_no_case_ascii("cancel") { return none }
+
+    // The blank line is easy to forget, and these are what would be typed after it.
+    if text is "swim" | "wake" | "quit" {
+      @unread_line = text
+      break
+    }
+
     lines.push(text)
   }
 
