@@ -70,7 +70,15 @@ fn choose_excerpt(text: Str, key: Str) -> Excerpt {
   }
 }
 
+// A joining word that comes early in a clause is seldom a pause, as in "My brother and I ran".
 fn pause_before(text: Str, spans: [Span], at: Int) -> Pause {
+  pause = punctuation_before(text, spans, at)
+  if pause is not :slight or at < 3 or not is_joiner(text, spans[at]) { return pause }
+  is_early = [at - 2, at - 1].any(before => punctuation_before(text, spans, before) is not :slight)
+  if is_early { :slight } else { :conjunction }
+}
+
+fn punctuation_before(text: Str, spans: [Span], at: Int) -> Pause {
   if at == 0 or at == spans.size { return :sentence }
   gap = text[spans[at - 1].end..spans[at].start]
 
@@ -79,7 +87,7 @@ fn pause_before(text: Str, spans: [Span], at: Int) -> Pause {
   if gap is "." | "," | ":" { return :slight }  // As in 3.5 or 10:30.
   if gap.chars.any(char => char is '.' | '!' | '?' | '…' | '(' | ')') { return :sentence }
   if gap.chars.any(char => char is ',' | ';' | ':' | '—' | '–' | '-') { return :clause }
-  if is_joiner(text, spans[at]) { :conjunction } else { :slight }
+  :slight
 }
 
 fn is_joiner(text: Str, word: Span) -> Bool {

@@ -7,6 +7,8 @@ test "a quotation is the clause around the word, with its date" {
     == "“I fed the Herons by hand” (3 January 2027)"
   expect quote("I ran down the stairs and the piano was not there", "piano")
     == "“the piano was not there” (3 January 2027)"
+  expect quote("Then. My brother and I carried a piano up there", "piano")
+    == "“My brother and I carried a piano up there” (3 January 2027)"
   expect quote("The 10:30 train left without me!", "train")
     == "“The 10:30 train left without me” (3 January 2027)"
 }
