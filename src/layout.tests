@@ -20,6 +20,15 @@ test "things dreamed together form a neighborhood, even after one dream that mix
     == [["heron", "piano"], ["snow", "attic"], ["moon"]]
 }
 
+test "two pairs that are nearly always together are one neighborhood" {
+  town = Town.of(samples.entries([
+    (3, "attic, snow"),
+    (2, "attic, snow, heron, piano"),
+    (1, "attic, snow, heron, piano"),
+  ]))
+  expect Layout.of(town).neighborhoods.size == 1
+}
+
 test "every landmark has its own spot, and a street to a neighbor unless it has none" (
   sketches: List<Sketch>,
 ) {
