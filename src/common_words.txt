@@ -21,16 +21,17 @@ anyway else together well pretty
 am is are was were be been being do does did done doing have has had having can cannot could may
 might must shall should will would
 
-arrive arrived ask asked asking become became began begin brought bring call called calling came
-come coming carried carry carrying decided end ended feel feeling felt fill filled find finding
-found gave give given giving get getting got go goes going gone went happen happened happening hear
-heard held hold holding keep keeping kept knew know knowing known leave leaving left let look looked
-looking made make making mean meant move moved moving need needed notice noticed open opened put
-putting reach reached realised realized said sat saw say saying see seeing seem seemed seen show
-showed sit sitting stand standing start started stay stayed stood stop stopped suppose supposed take
-taken taking talk talked talking tell telling think thinking thought told took tried try trying turn
-turned turning use used wait waited waiting walk walked walking want wanted watch watched watching
-wear wearing wore
+appear appeared arrive arrived ask asked asking became become began begin bring brought call called
+calling came carried carry carrying changed climbed come coming decided end ended feel feeling fell
+felt fill filled find finding followed found gave get getting give given giving go goes going gone
+got happen happened happening hear heard held hold holding keep keeping kept knew know knowing known
+leave leaving left let lived look looked looking made make making mean meant meet met move moved
+moving need needed notice noticed open opened passed picked pulled pushed put putting ran reach
+reached realise realised realize realized run said sat saw say saying see seeing seem seemed seen
+show showed sit sitting stand standing start started stay stayed stood stop stopped suppose supposed
+take taken taking talk talked talking tell telling think thinking thought told took tried try trying
+turn turned turning use used wait waited waiting walk walked walking want wanted watch watched
+watching wear wearing went wore
 
 dream dreamed dreaming dreamt woke wake waking awake asleep remember remembered recall night tonight
 morning today yesterday day time thing stuff way place people person side top middle front reason

@@ -1,10 +1,10 @@
 // What things look like. Each choice comes from a hash of a word, so a landmark is the same
 // building every morning, and only grows.
-import fnv
+import xxh
 import ./words
 
 pub fn pick(choices: [Str], seed: Str, turn: Int = 0) -> Text {
-  choices[(Int(fnv.hash_32(seed) >> 8) + turn) % choices.size]
+  choices[(Int(xxh.xxh32(seed)) + turn) % choices.size]
 }
 
 // Such as "a tall windmill of sea glass".

@@ -34,7 +34,10 @@ pub fn View.quote(self, place: Place, dream: Size) -> Quote {
 pub fn View.neighborhood_name(self, neighborhood: Neighborhood) -> Text {
   heart = neighborhood.members[0]
   if neighborhood.members.size == 1 { return "{@name(heart)} Rock" }
-  kinds = ["Quarter", "Wharf", "Heights", "Green", "Hollow", "Fields", "Commons"]
+  kinds = [
+    "Quarter", "Wharf", "Heights", "Green", "Hollow", "Fields", "Commons", "Gardens", "Reach",
+    "Parish", "Terraces", "Cross",
+  ]
   "{@name(heart)} {scenery.pick(kinds, "around {@key(heart)}")}"
 }
 
