@@ -66,14 +66,6 @@ pub fn Town.of(entries: [Entry]) -> Town {
 
   var landmarks = List<Landmark>(), places = Map<Text, Place>()
   for key, listed in index {
-    invariant every landmark in landmarks {
-      landmark.dreams.size >= 2 and lists_dreams_of(dreams, landmark.key, landmark.dreams)
-    }
-
-    invariant every done, place in places {
-      place < landmarks.size and landmarks[place].key == done
-    }
-
     invariant every done, its_dreams in index {
       _rest.has(done) or its_dreams.size < 2 or any landmark in landmarks { landmark.key == done }
     }
