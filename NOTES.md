@@ -5,6 +5,7 @@
 - **What counts as recurring?** We say two different entries. A word that's repeated inside one entry isn't a landmark.
 - **What counts as neglect?** We say not being dreamed. Visiting a landmark doesn't lift its mist.
 - **What if nothing has drifted together lately?** We say so on leaving, and don't make up a pair.
+- **Is "Yesterday I was a wolf" yesterday's dream?** We say that it's today's, since a day's name with no colon may be part of the dream. Nor can we notice a slip that makes another real date, such as 2026 for 2027. The date is shown when the dream is saved.
 
 ## Rules that must always hold
 1. Every quotation is my own words, word for word, with the date of the entry that it came from.
@@ -24,6 +25,7 @@
 - The map draws only the streets between landmarks that are next to each other.
 - Before takeoff, a line of three or more words that isn't a command begins a dream. A dream ends at a blank line, at the end of the input, or at a line that's just `swim`, `wake` or `quit`. A line that's just `cancel` drops it.
 - A morning may have several entries, and each is its own dream. A date in the future, or one that's mistyped, is refused.
+- A date is mistyped if the dream begins with something like one, but not with `today:`, `yesterday:` or a real date such as `2027-01-03:`. That covers `2027-01-O3:`, `3 January 2027:`, `Monday:`, `yesterdy:`, and a date with no colon. Such words can still begin a dream, after `today:`.
 - Deleting asks first, and an entry's number is never used again.
 - The end of the input counts as leaving.
 - If the journal can't be read or saved, the program says why and exits with 1. It never overwrites a damaged journal.

@@ -2,6 +2,7 @@
 // a command only if all of it fits one.
 import time { Date }
 import unicode
+import ./dates
 import ./layout { Direction }
 import ./swimmer { Move }
 import ./words
@@ -23,9 +24,8 @@ const min_sentence_words = 3
 
 pub fn parse(line: Str, today: Date) -> Command {
   text = unicode.trim(line)
-  if text.cut(':') is (label, some(rest)) and is_date_label(label.trim()) {
-    return :dated_dream(parse_date(label, today), unicode.trim(rest))
-  }
+  if dates.read(text, today) is some((date, rest)) { return :dated_dream(date, rest) }
+  if dates.looks_dated(text) { return :dated_dream(none, text) }
 
   lower = unicode.lower(text)
   typed = unicode.words(lower)
@@ -71,21 +71,6 @@ fn parse_place(typed: [Str]) -> Text? {
       if words.split(word) is [span] and span.end - span.start == word.size { word } else { none }
     }
     else => none
-  }
-}
-
-// This accepts 2027-02-30 and 3/1/27, which mustn't be filed under today as part of a dream.
-fn is_date_label(label: Str) -> Bool {
-  if label.lower_ascii() is "today" | "yesterday" { return true }
-  parts = label.replace("/", "-").replace(".", "-")
-  parts.count("-") == 2 and parts.split('-').all(part => part.parse_digits(10) is not none)
-}
-
-fn parse_date(label: Str, today: Date) -> Date? {
-  match label.trim().lower_ascii() {
-    "today" => today
-    "yesterday" => today.plus_days(-1)
-    else => Date.parse(label.trim())
   }
 }
 

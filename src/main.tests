@@ -45,6 +45,19 @@ test "typos, canceled dreams and dreams of the future aren't saved" with scenari
   })
 }
 
+test "a dream with a mistyped date is refused whole, and isn't filed under today" with scenarios {
+  with_tool(() => {
+    start = each("2027-0103: ", "2027-01-O3: ", "3 January 2027: ", "2027-01-03 ", "2027-01-03\n")
+    dream = "{start}A wolf came in.\nIt wore my coat."
+    expect sitting(dream).contains("That isn't a date like 2027-01-06, followed by a colon")
+    expect read_file("j/journal.json") is none
+
+    // The refusal's advice works.
+    expect sitting("today: {dream}\n\nread 1")
+      .contains("Entry 1, 6 January 2027 | {start.replace("\n", " | ")}A wolf came in.")
+  })
+}
+
 test "swim ends a dream, and isn't written into it" with scenarios {
   with_tool(() => {
     expect sitting("A heron stood there.\nswim\nread 1")

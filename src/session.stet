@@ -131,8 +131,10 @@ fn Session.greet(self) {
 fn Session.write_dream(edit self, typed_date: Date?, start: Str) {
   say("(Go on, or end with a blank line. To drop this dream, type cancel.)")
   text = @read_dream(start) else return say("Nothing was written down.")
-  date =
-    typed_date else return say("That isn't a date like {@view.today}, so nothing was written down.")
+  date = typed_date else return say(
+    "That isn't a date like {@view.today}, followed by a colon, so nothing was written down. "
+      + "If it's how the dream begins, put today: before it."
+  )
   if date.is_after(@view.today) {
     return say("{prose.date(date)} hasn't come yet, so nothing was written down.")
   }

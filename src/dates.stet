@@ -1,0 +1,115 @@
+// Reads the date at the start of a dream. Only three forms are accepted, but many more are noticed,
+// since a date that's taken for the dream's first words would get the dream filed under today.
+import spelling
+import time { Date }
+import unicode
+import ./words
+
+// The date, and the rest of the line, if it begins with today:, yesterday: or one like 2027-01-03:.
+pub fn read(line: Str, today: Date) -> (Date, Text)? {
+  (label, some(rest)) = line.cut(':') else return none
+  date = try match unicode.trim(label).lower_ascii() {
+    "today" => some(today)
+    "yesterday" => today.plus_days(-1)
+    else => Date.parse(unicode.trim(label))
+  }
+
+  (date, unicode.trim(rest))
+}
+
+// Whether the line seems meant to begin with a date, however badly that was typed.
+pub fn looks_dated(line: Str) -> Bool { has_label(line) or has_bare_date(split(line)) }
+
+// As many as "the 3rd of January 2027, 7:30" has.
+const max_label_pieces = 7
+
+// Whether the line begins with something like a date, and then a colon. A semicolon is the same
+// key.
+fn has_label(line: Str) -> Bool {
+  pieces = split(line)
+  for at, piece in pieces.first_items(max_label_pieces) {
+    is_in_time = piece.gap == ":" and pieces.get(at + 1)?.kind() is some(:number)
+    is_at_colon = piece.gap.has(':') or piece.gap.has(';')
+    if is_at_colon and not is_in_time and is_label(pieces[..at + 1]) { return true }
+  }
+
+  false
+}
+
+fn is_label(pieces: [Piece]) -> Bool {
+  if is_near(pieces.map(piece => piece.text).join(""), day_names) { return true }
+
+  kinds =
+    pieces.map(piece => if is_near(piece.text, month_names) { Kind.month } else { piece.kind() })
+  others = kinds.count(kind => kind is :other)
+
+  // More digits than a year or a time has, or a month and a number, make up for a garbled word.
+  if digits_in(pieces) > 4 and others <= (if kinds[0] is :number { 2 } else { 1 }) { return true }
+  if kinds.has(:month) and kinds.has(:number) and others <= 1 { return true }
+  others == 0 and (kinds.has(:day) or pieces.any(piece => piece.is_joined_number()))
+}
+
+// With no colon, it has to be plainly a date. "Monday came" and "3, 2, 1, go" are dreams.
+fn has_bare_date(pieces: [Piece]) -> Bool {
+  opening = pieces[..pieces.find_where(piece => piece.kind() is :other) else pieces.size]
+  numbers = opening.filter(piece => piece.kind() is :number)
+  first = numbers.first() else return false
+
+  has_month = opening.any(piece => piece.kind() is :month)
+  has_year_first = first.text.size >= 4 and first.text.starts_with("20") and digits_in(numbers) >= 6
+  has_three_parts = numbers.size >= 3 and numbers[..2].all(piece => piece.is_joined_number())
+  has_month or has_year_first or (has_three_parts and digits_in(numbers[..3]) >= 4)
+}
+
+// A run of letters and digits in lower case, and what comes between it and the next.
+data Piece { text: Text, gap: Text }
+
+fn split(line: Str) -> List<Piece> {
+  var pieces = List<Piece>()
+  for char in unicode.lower(line).chars {
+    is_inside = unicode.is_letter(char) or unicode.is_digit(char)
+    if is_inside and pieces.last()?.gap is not some("") { pieces.push(Piece { text: "", gap: "" }) }
+    edit piece = pieces.last() else continue
+    if is_inside { piece.text.push_char(char) } else { piece.gap.push_char(char) }
+  }
+
+  pieces
+}
+
+type Kind = number | month | day | filler | other
+
+// A number may have two letters, as in 3rd or 2O27.
+fn Piece.kind(self) -> Kind {
+  if @digits() > 0 and @text.char_count() - @digits() <= 2 { return :number }
+  if is_short_for(@text, month_names) { return :month }
+  if is_short_for(@text, day_names) or @text == "ago" { return :day }
+  if fillers.has(@text) { :filler } else { :other }
+}
+
+fn Piece.digits(self) -> Int { @text.char_list().count(char => unicode.is_digit(char)) }
+
+fn digits_in(pieces: [Piece]) -> Int { pieces.sum(piece => piece.digits()) }
+
+// Such as the 3 of 3/1, and not that of 3:15.
+fn Piece.is_joined_number(self) -> Bool {
+  @kind() is :number and @gap is "-" | "/" | "." | "–" | "—"
+}
+
+fn is_short_for(word: Str, names: [Text]) -> Bool {
+  word.size >= 3 and names.any(name => name.starts_with(word))
+}
+
+// Whether it's one of the names, or one slip from it. Too many words are one slip from "may".
+fn is_near(word: Str, names: [Text]) -> Bool {
+  names.any(name => name.size > 3 and spelling.distance(word, name, 1) is not none)
+}
+
+const month_names: List<Text> = time.month_names.map(name => name.lower_ascii())
+
+const day_names: List<Text> = [
+  "today", "yesterday", "tomorrow", "monday", "tuesday", "wednesday", "thursday", "friday",
+  "saturday", "sunday",
+]
+
+const fillers: Set<Text> =
+  words.word_set("on the of last before morning night nights day days week weeks two three")
