@@ -25,7 +25,7 @@ const max_label_pieces = 7
 
 // Whether the line begins with something like a date, and then a colon. A semicolon is the same
 // key.
-fn has_label(line: Str) -> Bool {
+pub fn has_label(line: Str) -> Bool {
   pieces = split(line)
   for at, piece in pieces.first_items(max_label_pieces) {
     is_in_time = piece.gap == ":" and pieces.get(at + 1)?.kind() is some(:number)

@@ -108,5 +108,5 @@ test "no slip in spelling a day or a month leaves a dream looking undated" {
 
 test "every date that's accepted also looks like one" (age: Age, rest: Text) {
   line = "{days_ago(age)}:{rest}"
-  expect read(line, today) == (days_ago(age), unicode.trim(rest)) and looks_dated(line)
+  expect read(line, today) == (days_ago(age), unicode.trim(rest)) and has_label(line)
 }

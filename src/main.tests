@@ -65,6 +65,19 @@ test "swim ends a dream, and isn't written into it" with scenarios {
   })
 }
 
+test "a dated line begins another dream, even with no blank line before it" with scenarios {
+  with_tool(() => {
+    shown = sitting(
+      "2027-01-02: A heron.\n3:15 came.\n2027-01-03: 5 wolves.\n2027-01-O4: A fox.\nyesterday: Snow."
+    )
+    expect shown.count("Saved as entry") == 3 and shown.count("That isn't a date") == 1
+    expect sitting("journal").contains(
+      "Entry 1, 2 January 2027 | A heron. | 3:15 came. Entry 2, 3 January 2027 | 5 wolves. "
+        + "Entry 3, 5 January 2027 | Snow. You wake."
+    )
+  })
+}
+
 test "a dream is dated when it's typed, in a window that was left open" with scenarios {
   with_tool(() => {
     window = start_command("--journal j")

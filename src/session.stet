@@ -5,6 +5,7 @@ import time { Date }
 import unicode
 import zone
 import ./commands { Command }
+import ./dates
 import ./journal { Entry, Journal }
 import ./narration
 import ./news
@@ -155,7 +156,7 @@ fn Session.read_dream(edit self, start: Str) -> Text? {
     if text.equals_no_case_ascii("cancel") { return none }
 
     // The blank line is easy to forget, and these are what would be typed after it.
-    if text is "swim" | "wake" | "quit" {
+    if text is "swim" | "wake" | "quit" or dates.has_label(text) {
       @unread_line = text
       break
     }
