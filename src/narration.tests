@@ -25,6 +25,7 @@ test "mist hides one phrase, and then both" {
   expect seen(sample(14), 0).contains("Mist has been climbing it since 23 December 2026.")
   expect seen(sample(14), 0).count("“") == 1
   expect seen(sample(30), 0).contains("sunk under the mist")
+  expect seen(sample(30), 0).contains("You last dreamed of it on 7 December 2026.")
   expect seen(sample(30), 0).count("“") == 0
 }
 

@@ -34,3 +34,35 @@ pub fn sketched(sketches: [Sketch]) -> List<Entry> {
     text: sketches[at].text(),
   })
 }
+
+// The rest is a plain model of the town, for checking what's printed. It calls none of the program.
+
+pub fn is_landmark(sketches: [Sketch], image: Image) -> Bool {
+  sketches.count(sketch => sketch.has(image)) >= 2
+}
+
+pub fn landmarks(sketches: [Sketch]) -> List<Image> {
+  Image.all.filter(image => is_landmark(sketches, image))
+}
+
+// The dreams that two different images share.
+pub fn shared_by(sketches: [Sketch], a: Image, b: Image) -> List<Sketch> {
+  sketches.filter(sketch => a != b and sketch.has(a) and sketch.has(b))
+}
+
+// The image that a printed name such as "Herons" means.
+pub fn named(name: Str) -> Image {
+  Image.from_name(name.lower_ascii().trim_suffix("s")) else panic("{name} isn't an image")
+}
+
+pub fn printed_date(age: Age) -> Text {
+  match age {
+    0..=5 => "{6 - age} January 2027"
+    6..=36 => "{37 - age} December 2026"
+    else => "{67 - age} November 2026"
+  }
+}
+
+pub fn printed_count(dreams: Int) -> Text {
+  if dreams == 1 { "1 dream" } else { "{dreams} dreams" }
+}

@@ -32,7 +32,7 @@ test "every quotation is word for word, with the right date" (sketches: List<Ske
     (phrase, some(rest)) = piece.cut_text("” (") else panic("a date follows each quotation")
     expect entries.any(entry => {
       entry.text.contains(phrase.trim_prefix("…").trim_suffix("…"))
-        and rest.starts_with("{prose.date(entry.date)})")
+        and rest.starts_with("{samples.printed_date(sketches[entry.number - 1].age)})")
     })
   }
 }
@@ -50,6 +50,93 @@ test "every street that's followed joins two things from one dream" (
       is_shared = a != b and sketches.any(sketch => sketch.has(a) and sketch.has(b))
       if shown.contains("joins {a.name} to {b.name} and") { expect is_shared }
       if shown.contains("never dreamed {a.name} and {b.name}") { expect not is_shared }
+    }
+  }
+}
+
+// What's printed for the last of these moves, with the wrapping undone.
+fn reply(view: View, moves: [Move]) -> Text {
+  var swimmer = Swimmer.new(), lines = List<Text>()
+  for move in moves { lines = swimmer.make(move, view) }
+  lines.join(" ")
+}
+
+fn between(text: Str, start: Str, end: Str) -> Text {
+  (_, some(rest)) = text.cut_text(start) else panic("{text} should have {start}")
+  (found, some(_)) = rest.cut_text(end) else panic("{rest} should have {end}")
+  found
+}
+
+// The landmarks in "Streets run to Heron (east), Moon (south) and 2 others.", and how many others.
+fn street_ends(shown: Str) -> (List<Image>, Int) {
+  if shown.contains("No street leads here.") { return ([], 0) }
+  listed = between(shown.replace("A street runs", "Streets run"), "Streets run to ", ".")
+  items = listed.replace(" and ", ", ").split_text(", ").list().map(item => "{item}")
+  (
+    items.filter(item => item.ends_with(")")).map(item => samples.named(item.cut(' ').0)),
+    items.sum(item => item.trim_suffix(" others").to_int() else 0),
+  )
+}
+
+fn expect_true_streets(sketches: [Sketch]) {
+  view = View.of(samples.sketched(sketches), samples.today)
+  landmarks = samples.landmarks(sketches)
+  for here in landmarks {
+    companions = landmarks.filter(other => not samples.shared_by(sketches, here, other).is_empty())
+    (listed, unlisted) = street_ends(reply(view, [:swim_to(here.name), :streets]))
+    expect listed.sorted_by(image => Int(image)) == companions and unlisted == 0
+
+    // From the air, a long list is cut short.
+    (seen, unseen) = street_ends(reply(view, [:swim_to(here.name)]))
+    expect listed.starts_with(seen) and seen.size + unseen == companions.size
+
+    for other in landmarks.filter(other => other != here) {
+      shown = reply(view, [:swim_to(here.name), :swim_to(other.name)])
+      if companions.has(other) {
+        expect between(shown, "which joins ", " and is").split_text(" to ").map(samples.named)
+          == [here, other]
+        expect between(shown, "is paved with ", ".")
+          == samples.printed_count(samples.shared_by(sketches, here, other).size)
+      } else {
+        expect between(shown, "never dreamed ", " together").split_text(" and ").map(samples.named)
+          == [here, other]
+      }
+    }
+  }
+}
+
+test "the streets that are listed and followed are just the dreams that were shared" (
+  sketches: List<Sketch>,
+) {
+  expect_true_streets(sketches)
+}
+
+test "a landmark with a street to every other lists them all, and no more" {
+  hub: List<Sketch> = [
+    Sketch { age: 9, first: :moon, rest: [:heron, :piano, :ladder] },
+    Sketch { age: 3, first: :attic, rest: [:snow, :uncle, :moon] },
+  ]
+  expect_true_streets(hub + hub + [Sketch { age: 5, first: :snow, rest: [:moon] }])
+}
+
+test "a landmark is shown with the number of its dreams, and the date of the last" (
+  sketches: List<Sketch>,
+) {
+  view = View.of(samples.sketched(sketches), samples.today)
+  for image in Image.all {
+    shown = reply(view, [:swim_to(image.name)])
+    expect shown.contains("elow you is ") == samples.is_landmark(sketches, image)
+    if not samples.is_landmark(sketches, image) { continue }
+
+    ages = sketches.filter(sketch => sketch.has(image)).map(sketch => sketch.age).sorted()
+    (count, last) = (samples.printed_count(ages.size), samples.printed_date(ages[0]))
+    expect samples.named(between(shown, "elow you is ", ",")) == image
+    expect between(reply(view, [:land_at(image.name)]), "It keeps ", ".") == count
+    if ages[0] < 30 { expect between(shown, "built from ", ".") == count }
+    match ages[0] {
+      0..=13 => expect between(shown, "” (", ")") == last
+      14..=29 => expect between(shown, "Mist has been climbing it since ", ".") == last
+      else => expect between(shown, "You last dreamed of it on ", ".") == last
     }
   }
 }
