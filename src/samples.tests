@@ -50,6 +50,17 @@ pub fn shared_by(sketches: [Sketch], a: Image, b: Image) -> List<Sketch> {
   sketches.filter(sketch => a != b and sketch.has(a) and sketch.has(b))
 }
 
+pub fn has_drifted(sketches: [Sketch], a: Image, b: Image) -> Bool {
+  if a == b or [a, b].any(image => sketches.count(sketch => sketch.has(image)) < 2) { return false }
+  either = sketches.filter(sketch => sketch.has(a) or sketch.has(b))
+  both = sketches.filter(sketch => sketch.has(a) and sketch.has(b))
+  new_both = both.count(sketch => sketch.age <= 13)
+  new_either = either.count(sketch => sketch.age <= 13)
+  old_both = both.size - new_both
+  old_either = either.size - new_either
+  new_both > 0 and (old_both == 0 or new_both * old_either > old_both * new_either)
+}
+
 // The image that a printed name such as "Herons" means.
 pub fn named(name: Str) -> Image {
   Image.from_name(name.lower_ascii().trim_suffix("s")) else panic("{name} isn't an image")

@@ -141,6 +141,64 @@ test "a landmark is shown with the number of its dreams, and the date of the las
   }
 }
 
+fn expect_true_question(sketches: [Sketch]) {
+  entries = numbered(sketches)
+  shown = narration.parting_question(View.of(entries, samples.today))
+  if not Image.all.any(a => Image.all.any(b => samples.has_drifted(sketches, a, b))) {
+    expect shown.size == 1 and shown[0].starts_with("No two places have drifted together lately")
+    return
+  }
+
+  (first, second) = (shown[0].cut(' ').0, between(shown[0], " and ", " have drifted together."))
+  (a, b) = (samples.named(first), samples.named(second))
+  expect samples.has_drifted(sketches, a, b)
+  expect Image.all.filter(image => shown[1].contains(prose.capitalized(image.name)))
+    == [a, b].sorted_by(image => Int(image))
+
+  recent = samples.shared_by(sketches, a, b).filter(sketch => sketch.age <= 13)
+  earlier = sketches.filter(sketch => sketch.age > 13 and (sketch.has(a) or sketch.has(b)))
+  met = samples.shared_by(earlier, a, b).size
+  history = if met > 0 {
+    "having met in only {met} of their {earlier.size} before that"
+  } else if [a, b].all(image => earlier.any(sketch => sketch.has(image))) {
+    "though they had always kept apart"
+  } else {
+    "and never had before"
+  }
+
+  expect between(shown[0], "They've shared ", ". You wrote")
+    == "{samples.printed_count(recent.size)} in the last two weeks, {history}"
+
+  // It quotes the newest dream in which any two places drifted together, and these two are in it.
+  newest = sketches
+    .filter(sketch => Image.all.any(c => Image.all.any(d => {
+      sketch.has(c) and sketch.has(d) and samples.has_drifted(sketches, c, d)
+    })))
+    .map(sketch => sketch.age)
+    .sorted()[0]
+  expect between(shown[0], "” (", ")") == samples.printed_date(newest)
+  expect recent.any(sketch => sketch.age == newest)
+  expect shown[0].contains(a.name) and shown[0].contains(b.name)
+}
+
+test "the question names two places that have drifted together, and counts their dreams rightly" (
+  sketches: List<Sketch>,
+) {
+  expect_true_question(sketches)
+}
+
+// Generated dreams seldom come out just as close as they were, or give each count its own value.
+test "the question is true of every short history of two places" {
+  var sketches = List<Sketch>()
+  for age in [13, 14] {
+    sketches += List.filled(each(0..=2), Sketch { age, first: :heron, rest: [] })
+    sketches += List.filled(each(0..=1), Sketch { age, first: :piano, rest: [] })
+    sketches += List.filled(each(0..=3), Sketch { age, first: :heron, rest: [:piano] })
+  }
+
+  expect_true_question(sketches)
+}
+
 test "after a deletion, it's as if the entry had never been written" (
   sketches: List<Sketch>,
   deleted: Sketch,
