@@ -28,6 +28,16 @@ pub type Town {
     landmark.dreams.size >= 2 and lists_dreams_of(@dreams, landmark.key, landmark.dreams)
   }
   claim every key, place in @places { place < @landmarks.size and @landmarks[place].key == key }
+  claim every place, landmark in @landmarks { @places.get(landmark.key) == place }
+  claim is_oldest_first(@dreams)
+
+spec fn is_oldest_first(dreams: [Dream]) -> Bool {
+  every j in 0..dreams.size {
+    every i in 0..j {
+      dreams[i].entry.date.day_number() <= dreams[j].entry.date.day_number()
+    }
+  }
+}
 
 spec fn lists_dreams_of(dreams: [Dream], key: Str, listed: [Size]) -> Bool {
   (every at in listed { at < dreams.size and dreams[at].images.has(key) })
@@ -70,6 +80,10 @@ pub fn Town.of(entries: [Entry]) -> Town {
       _rest.has(done) or its_dreams.size < 2 or any landmark in landmarks { landmark.key == done }
     }
 
+    invariant every place, landmark in landmarks {
+      places.get(landmark.key) == place and not _rest.has(landmark.key)
+    }
+
     if listed.size >= 2 {
       places[key] = landmarks.size
       landmarks.push(Landmark { key, dreams: listed })
@@ -80,7 +94,7 @@ pub fn Town.of(entries: [Entry]) -> Town {
 }
 
 fn dreams_by_date(entries: [Entry]) -> List<Dream> {
-  claim result.size == entries.size
+  claim result.size == entries.size and is_oldest_first(result)
   claim every dream in result { entries.has(dream.entry) }
   claim every entry in entries {
     any dream in result { dream.entry == entry }
@@ -129,13 +143,24 @@ fn add_to_index(edit index: Map<Text, List<Size>>, images: Map<Text, Text>, at: 
   }
 }
 
-pub fn Town.find(self, key: Str) -> Place? { @places.get(key) }
+pub fn Town.find(self, key: Str) -> Place? {
+  claim if result is some(place) { place < @landmarks.size and @landmarks[place].key == key }
+  claim every place, landmark in @landmarks {
+    if landmark.key == key { result == place }
+  }
+
+  @places.get(key)
+}
 
 // The landmarks in one dream.
 pub fn Town.places_in(self, dream: Size) -> List<Place> {
   require dream < @dreams.size
   claim every place in result {
     place < @landmarks.size and @dreams[dream].images.has(@landmarks[place].key)
+  }
+
+  claim every place, landmark in @landmarks {
+    if @dreams[dream].images.has(landmark.key) { result.has(place) }
   }
 
   @dreams[dream].images.filter_map((key, _) => @find(key))
@@ -152,6 +177,14 @@ pub fn Town.entries_at(self, place: Place) -> List<Entry> {
 }
 
 pub fn Town.last_dreamed(self, place: Place) -> Date {
+  require place < @landmarks.size
+
+  // It's the date of an entry that has the landmark's word, and no such entry is later.
+  claim any dream in @dreams { @has(dream, place) and dream.entry.date == result }
+  claim every dream in @dreams {
+    if @has(dream, place) { dream.entry.date.day_number() <= result.day_number() }
+  }
+
   dreams = @landmarks[place].dreams
   @dreams[dreams[dreams.size - 1]].entry.date
 }
@@ -163,9 +196,12 @@ pub type Street {
   pub readonly dreams: List<Size>,  // The dreams that both ends are in, oldest first.
 }
 
+pub spec fn Town.has(self, dream: Dream, place: Place) -> Bool {
+  words.images(dream.entry.text).has(@landmarks[place].key)
+}
+
 pub spec fn Town.has_both(self, dream: Dream, a: Place, b: Place) -> Bool {
-  words.images(dream.entry.text).has(@landmarks[a].key)
-    and words.images(dream.entry.text).has(@landmarks[b].key)
+  @has(dream, a) and @has(dream, b)
 }
 
 pub fn Town.street(self, from: Place, to: Place) -> Street? {
