@@ -1,5 +1,7 @@
 // The town's landmarks and streets. A town is a function of the journal's entries and nothing else,
 // so a deleted entry can't leave anything behind in it.
+part proofs/town
+
 import time { Date }
 import ./journal { Entry }
 import ./words
@@ -197,33 +199,68 @@ pub type Street {
 }
 
 pub spec fn Town.has(self, dream: Dream, place: Place) -> Bool {
-  words.images(dream.entry.text).has(@landmarks[place].key)
+  place < @landmarks.size and words.images(dream.entry.text).has(@landmarks[place].key)
 }
 
 pub spec fn Town.has_both(self, dream: Dream, a: Place, b: Place) -> Bool {
   @has(dream, a) and @has(dream, b)
 }
 
+pub spec fn Town.have_met(self, a: Place, b: Place) -> Bool {
+  a != b and any dream in @dreams { @has_both(dream, a, b) }
+}
+
+// It has the position of each dream that passes the test, in order, and nothing else.
+pub spec fn lists_just(dreams: [Dream], listed: [Size], is_listed: fn(Dream) -> Bool) -> Bool {
+  (every at in listed { at < dreams.size and is_listed(dreams[at]) })
+    and (every at in 0..dreams.size {
+      if is_listed(dreams[at]) { listed.has(at) }
+    })
+    and is_rising(listed)
+}
+
+pub spec fn is_rising(listed: [Size]) -> Bool {
+  every j in 0..listed.size {
+    every i in 0..j { listed[i] < listed[j] }
+  }
+}
+
 pub fn Town.street(self, from: Place, to: Place) -> Street? {
   require from < @landmarks.size and to < @landmarks.size
 
   // Two landmarks share a street exactly when they have shared a dream.
-  claim (result is not none) == (from != to and any dream in @dreams { @has_both(dream, from, to) })
+  claim (result is not none) == @have_met(from, to)
+  claim if result is some(street) { street.from == from and street.to == to }
+
+  // It's paved with all of those dreams, once each, and no others.
   claim if result is some(street) {
-    street.from == from
-      and street.to == to
-      and every at in street.dreams { at < @dreams.size and @has_both(@dreams[at], from, to) }
+    lists_just(@dreams, street.dreams, dream => @has_both(dream, from, to))
+      and street.dreams.size == @dreams.count(dream => @has_both(dream, from, to))
   }
 
   if from == to { return none }
   is_from_rarer = @landmarks[from].dreams.size <= @landmarks[to].dreams.size
   (rarer, other) = if is_from_rarer { (from, to) } else { (to, from) }
   dreams = @landmarks[rarer].dreams.filter(at => @dreams[at].images.has(@landmarks[other].key))
+  proof lists_shared(self, rarer, other, dreams)
+  prove lists_just(@dreams, dreams, dream => @has_both(dream, from, to))
+  proof count_listed(@dreams, dreams, dream => @has_both(dream, from, to), _ => true)
   if dreams.is_empty() { none } else { Street { from, to, dreams } }
 }
 
 // The busiest streets come first, and then those that were dreamed last.
 pub fn Town.streets_from(self, from: Place) -> List<Street> {
+  require from < @landmarks.size
+
+  // They lead to just the landmarks that have shared a dream with this one.
+  claim every street in result {
+    street.to < @landmarks.size and @street(from, street.to) == street
+  }
+
+  claim every to in 0..@landmarks.size {
+    result.count(street => street.to == to) == Int(@have_met(from, to))
+  }
+
   var streets = List<Street>()
   for to in 0..@landmarks.size {
     if @street(from, to) is some(street) { streets.push(street) }
