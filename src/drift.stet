@@ -1,7 +1,9 @@
 // Finds two places that have lately drifted together: in the last two weeks, they've shared a
 // larger part of their dreams than they did before.
+part proofs/drift
+
 import time { Date }
-import ./town { Place, Street, Town }
+import ./town { Dream, Place, Street, Town, count_listed, lists_just, lists_own }
 
 const lately_days = 14
 
@@ -22,67 +24,174 @@ pub data Drift {
   before: Tally,
 }
 
+type Period = lately | before
+
 // Takes the pair from the newest dream that has one, so that a new dream brings a new question.
 pub fn find(town: Town, today: Date) -> Drift? {
-  claim if result is some(drift) { met_lately(town, drift, today) }
+  // The pair has drifted together, and its counts are right.
+  claim if result is some(drift) { is_true(town, drift, today) }
+
+  // The writer is never asked about two places that were already inseparable.
+  claim if result is some(drift) {
+    drift.before.both == 0 or drift.before.both < max(drift.before.first, drift.before.second)
+  }
+
+  // There's no pair only if no two places have drifted together.
+  claim if result is none {
+    every a in 0..town.landmarks.size {
+      every b in 0..town.landmarks.size { not has_drifted(town, a, b, today) }
+    }
+  }
 
   for dream in reverse 0..town.dreams.size {
-    if not is_lately(town.dreams[dream].entry.date, today) { continue }
+    invariant every later in dream..town.dreams.size {
+      if is_in(:lately, town.dreams[later], today) { has_no_drift(town, town.dreams[later], today) }
+    }
+
+    if period_of(town.dreams[dream].entry.date, today) != :lately { continue }
     if strongest_in(town, dream, today) is some(drift) { return drift }
   }
 
+  proof none_has_drifted(town, today)
   none
 }
 
-// They're two different places, and both are in an entry from today or the 13 days before.
-spec fn met_lately(town: Town, drift: Drift, today: Date) -> Bool {
-  drift.first != drift.second
-    and is_pair_in(town, drift, drift.dream)
-    and 0 <= today.day_number() - town.dreams[drift.dream].entry.date.day_number() <= 13
+// They've shared a dream lately, and a larger part of their dreams than before, if they shared any.
+spec fn has_drifted(town: Town, a: Place, b: Place, today: Date) -> Bool {
+  (new_both, old_both) =
+    (with_both(town, a, b, :lately, today), with_both(town, a, b, :before, today))
+  (new_either, old_either) =
+    (with_either(town, a, b, :lately, today), with_either(town, a, b, :before, today))
+  a != b and new_both > 0 and (old_both == 0 or new_both * old_either > old_both * new_either)
 }
 
-spec fn is_pair_in(town: Town, drift: Drift, dream: Size) -> Bool {
-  dream < town.dreams.size
-    and drift.first < town.landmarks.size
-    and drift.second < town.landmarks.size
-    and town.has_both(town.dreams[dream], drift.first, drift.second)
+// Lately is today and the 13 days before. A dream that's dated after today is in neither period.
+spec fn is_in(period: Period, dream: Dream, today: Date) -> Bool {
+  age = today.day_number() - dream.entry.date.day_number()
+  match period {
+    :lately => 0 <= age <= 13
+    :before => age > 13
+  }
 }
 
-fn is_lately(date: Date, today: Date) -> Bool { 0 <= time.days_between(date, today) < lately_days }
+spec fn with_both(town: Town, a: Place, b: Place, period: Period, today: Date) -> Int {
+  town.dreams.count(dream => town.has_both(dream, a, b) and is_in(period, dream, today))
+}
+
+spec fn with_either(town: Town, a: Place, b: Place, period: Period, today: Date) -> Int {
+  town.dreams.count(
+    dream => (town.has(dream, a) or town.has(dream, b)) and is_in(period, dream, today)
+  )
+}
+
+spec fn is_tally_of(
+  town: Town,
+  a: Place,
+  b: Place,
+  period: Period,
+  today: Date,
+  counts: Tally,
+) -> Bool {
+  counts.first == with_both(town, a, a, period, today)
+    and counts.second == with_both(town, b, b, period, today)
+    and counts.both == with_both(town, a, b, period, today)
+    and counts.first + counts.second - counts.both == with_either(town, a, b, period, today)
+}
+
+spec fn is_true(town: Town, drift: Drift, today: Date) -> Bool {
+  has_drifted(town, drift.first, drift.second, today)
+    and is_tally_of(town, drift.first, drift.second, :lately, today, drift.lately)
+    and is_tally_of(town, drift.first, drift.second, :before, today, drift.before)
+    and drift.dream < town.dreams.size
+    and town.has_both(town.dreams[drift.dream], drift.first, drift.second)
+    and is_in(:lately, town.dreams[drift.dream], today)
+}
+
+spec fn has_no_drift(town: Town, dream: Dream, today: Date) -> Bool {
+  every a in 0..town.landmarks.size {
+    every b in 0..town.landmarks.size {
+      not (town.has_both(dream, a, b) and has_drifted(town, a, b, today))
+    }
+  }
+}
+
+fn period_of(date: Date, today: Date) -> Period? {
+  age = time.days_between(date, today)
+  if age < 0 { none } else if age < lately_days { :lately } else { :before }
+}
 
 fn strongest_in(town: Town, dream: Size, today: Date) -> Drift? {
-  claim if result is some(drift) {
-    drift.first != drift.second and drift.dream == dream and is_pair_in(town, drift, dream)
-  }
+  proved require dream < town.dreams.size and is_in(:lately, town.dreams[dream], today)
+  claim if result is some(drift) { is_true(town, drift, today) and drift.dream == dream }
+  claim if result is none { has_no_drift(town, town.dreams[dream], today) }
 
   places = town.places_in(dream)
   var best: Drift? = none
   for at, first in places {
-    for second in places[at + 1..] {
-      street = town.street(first, second) else continue
-      drift = Drift {
-        first,
-        second,
-        dream,
-        lately: tally(town, street, date => is_lately(date, today)),
-        before: tally(town, street, date => time.days_between(date, today) >= lately_days),
+    invariant if best is some(drift) { is_true(town, drift, today) and drift.dream == dream }
+    invariant if best is none {
+      every i in 0..at {
+        every j in i + 1..places.size { not has_drifted(town, places[i], places[j], today) }
+      }
+    }
+
+    for next in at + 1..places.size {
+      invariant if best is some(drift) { is_true(town, drift, today) and drift.dream == dream }
+      invariant if best is none {
+        every i in 0..at {
+          every j in i + 1..places.size { not has_drifted(town, places[i], places[j], today) }
+        }
       }
 
-      if drift.gain() > 0.0 and (best.map(rival => drift.outranks(rival)) else true) {
-        best = drift
+      invariant if best is none {
+        every j in at + 1..next { not has_drifted(town, first, places[j], today) }
       }
+
+      drift = drift_between(town, first, places[next], dream, today) else continue
+      if best.map(rival => drift.outranks(rival)) else true { best = drift }
     }
   }
 
+  proof if best is none { no_drift_among(town, town.dreams[dream], places, today) }
   best
 }
 
-fn tally(town: Town, street: Street, is_counted: fn(Date) -> Bool) -> Tally {
+fn drift_between(town: Town, first: Place, second: Place, dream: Size, today: Date) -> Drift? {
+  proved require dream < town.dreams.size and is_in(:lately, town.dreams[dream], today)
+  proved require town.has_both(town.dreams[dream], first, second)
+  claim (result is not none) == has_drifted(town, first, second, today)
+  claim if result is some(drift) { is_true(town, drift, today) and drift.dream == dream }
+
+  street = try town.street(first, second)
+  (lately, before) = (tally(town, street, :lately, today), tally(town, street, :before, today))
+
+  // Multiplying out compares the two shares exactly.
+  is_closer = before.both == 0 or lately.both * before.either() > before.both * lately.either()
+  if is_closer { Drift { first, second, dream, lately, before } } else { none }
+}
+
+fn tally(town: Town, street: Street, period: Period, today: Date) -> Tally {
+  proved require street.from < town.landmarks.size and street.to < town.landmarks.size
+  proved require lists_just(
+    town.dreams,
+    street.dreams,
+    dream => town.has_both(dream, street.from, street.to),
+  )
+  claim is_tally_of(town, street.from, street.to, period, today, result)
+
+  proof tally_adds_up(town, street.from, street.to, street.dreams, period, today)
   Tally {
-    first: town.landmarks[street.from].dreams.count(at => is_counted(town.dreams[at].entry.date)),
-    second: town.landmarks[street.to].dreams.count(at => is_counted(town.dreams[at].entry.date)),
-    both: street.dreams.count(at => is_counted(town.dreams[at].entry.date)),
+    first: count_in(town, town.landmarks[street.from].dreams, period, today),
+    second: count_in(town, town.landmarks[street.to].dreams, period, today),
+    both: count_in(town, street.dreams, period, today),
   }
+}
+
+fn count_in(town: Town, dreams: [Size], period: Period, today: Date) -> Int {
+  proved require every at in dreams { at < town.dreams.size }
+  claim result == listed_in(town, dreams, period, today)
+
+  dreams.count(at => period_of(town.dreams[at].entry.date, today) == period)
 }
 
 fn Drift.gain(self) -> F64 { @lately.closeness() - @before.closeness() }
