@@ -21,6 +21,12 @@ pub fn about(entry: Entry, key: Str) -> Quote {
   // It's an unbroken piece of the entry, byte for byte, and has that entry's date.
   claim entry.text.contains(result.phrase) and result.date == entry.date
 
+  // It begins and ends where words do, and one of its words is the image.
+  claim any span: Span {
+    is_phrase_about(entry.text, words.split(entry.text), span, key)
+      and result.phrase.bytes == entry.text.bytes[span.start..span.end]
+  }
+
   excerpt = choose_excerpt(entry.text, key)
   phrase = entry.text[excerpt.span.start..excerpt.span.end]
   prove appears_at(entry.text.bytes, phrase.bytes, excerpt.span.start)
@@ -31,6 +37,15 @@ pub fn about(entry: Entry, key: Str) -> Quote {
     is_cut_before: excerpt.is_cut_before,
     is_cut_after: excerpt.is_cut_after,
   }
+}
+
+spec fn is_phrase_about(text: Str, spans: [Span], phrase: Span, key: Str) -> Bool {
+  phrase.start < phrase.end <= text.size
+    and (any word in spans { word.start == phrase.start })
+    and (any word in spans { word.end == phrase.end })
+    and any word in spans {
+      phrase.start <= word.start and word.end <= phrase.end and words.is_image(text, word, key)
+    }
 }
 
 // A side is cut if the phrase stops there only because it was getting long.
@@ -44,6 +59,8 @@ const max_words_each_side = 9
 
 // Takes the words between the nearest pauses, and goes past weak ones while that's too few.
 fn choose_excerpt(text: Str, key: Str) -> Excerpt {
+  claim is_phrase_about(text, words.split(text), result.span, key)
+
   spans = words.split(text)
   center = spans.find_where(span => words.image_key(text[span.start..span.end]) == key)
     else panic("the entry has the image")

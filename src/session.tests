@@ -141,6 +141,39 @@ test "a landmark is shown with the number of its dreams, and the date of the las
   }
 }
 
+// Each quotation's phrase, without the marks around it.
+fn phrases(shown: Str) -> List<Text> {
+  shown.split_text("“")
+    .list()[1..]
+    .map(piece => "{piece.cut_text("” (").0.trim_prefix("…").trim_suffix("…")}")
+}
+
+test "a landmark's quotations have its word, and a street's have both of its ends" (
+  sketches: List<Sketch>,
+) {
+  view = View.of(numbered(sketches), samples.today)
+  landmarks = samples.landmarks(sketches)
+  for here in landmarks {
+    expect phrases(reply(view, [:swim_to(here.name)])).all(phrase => phrase.contains(here.name))
+    for other in landmarks.filter(
+      other => not samples.shared_by(sketches, here, other).is_empty()
+    ) {
+      stones = between(reply(view, [:swim_to(here.name), :swim_to(other.name)]), "stones read", ".")
+      expect stones.contains(here.name) and stones.contains(other.name)
+    }
+  }
+}
+
+test "odd words are quoted as they were typed, wherever the line breaks" {
+  odd = each("my_OWN <1> \{x}", "Mum’s cafe\u{301} дом 夢", "3.5 10:30 $5 50%", "o".repeat(90))
+  phrase = "A heron {odd} merry-go-round and piano"
+  view = View.of(samples.entries([(2, "No. {phrase}."), (1, "{phrase}! No.")]), samples.today)
+  shown = reply(view, [:swim_to("heron"), :swim_to("merry-go-round")])
+    + prose.paragraphs(narration.parting_question(view)).join(" ")
+  expect phrases(shown).size >= 4
+  expect phrases(shown).all(quoted => phrase.contains(quoted) and quoted.contains(odd))
+}
+
 fn expect_true_question(sketches: [Sketch]) {
   entries = numbered(sketches)
   shown = narration.parting_question(View.of(entries, samples.today))

@@ -7,8 +7,12 @@ pub data Span { start: Size, end: Size }
 
 // An apostrophe or a hyphen between letters is part of the word, as in "merry-go-round".
 pub fn split(text: Str) -> List<Span> {
+  claim are_apart(result, text.size)
+
   var spans = List<Span>()
   for (at, char) in unicode.char_indices(text) {
+    invariant are_apart(spans, text.size)
+
     if not is_word_char(char) { continue }
     end = at + char.utf8_size()
     if edit spans.last() is some(word) and text[word.end..at] is "" | "'" | "’" | "-" {
@@ -19,6 +23,13 @@ pub fn split(text: Str) -> List<Span> {
   }
 
   spans
+}
+
+// No word is empty, and they're in order, with something between each and the next.
+pub spec fn are_apart(spans: [Span], size: Int) -> Bool {
+  every j, span in spans {
+    span.start < span.end <= size and every i in 0..j { spans[i].end < span.start }
+  }
 }
 
 fn is_word_char(char: Char) -> Bool {
@@ -44,6 +55,11 @@ pub fn image_key(word: Str) -> Text? {
 
 // Each image's key, with the spelling that it first has in the text.
 pub fn images(text: Str) -> Map<Text, Text> {
+  // Every word is looked at, and nothing else.
+  claim every key: Text {
+    result.has(key) == any word in split(text) { is_image(text, word, key) }
+  }
+
   var found = Map<Text, Text>()
   for span in split(text) {
     word = text[span.start..span.end]
@@ -51,6 +67,10 @@ pub fn images(text: Str) -> Map<Text, Text> {
   }
 
   found
+}
+
+pub spec fn is_image(text: Str, word: Span, key: Str) -> Bool {
+  text.slice(word.start, word.end) is some(written) and image_key(written) == key
 }
 
 const common_list: Str = embed "common_words.txt"

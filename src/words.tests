@@ -41,3 +41,40 @@ test "any text splits into words that are in order and don't touch" (text: Text)
   for i in 1..spans.size { expect spans[i - 1].end < spans[i].start }
   _ = images(text)
 }
+
+const some_words: List<Str> = [
+  "a",
+  "Heron",
+  "wasn't",
+  "Mum’s",
+  "x-ray",
+  "101",
+  "e\u{301}te\u{301}",
+  "дом",
+]
+
+const some_gaps: List<Str> = [
+  " ",
+  ", ",
+  ".",
+  "--",
+  "—",
+  " - ",
+  "' ",
+  " '",
+  "\n",
+  "\u{a0}",
+  "_",
+  "/",
+  "🌙",
+]
+
+test "a text splits into just the words that it was made from" (choices: List<(u8, u8)>) {
+  var text = "", expected = List<Text>()
+  for (word, gap) in choices {
+    expected.push(some_words[Int(word) % some_words.size])
+    text.add("{expected[expected.size - 1]}{some_gaps[Int(gap) % some_gaps.size]}")
+  }
+
+  expect words_of(text) == expected
+}
