@@ -1,8 +1,9 @@
 // These tests run the real main on a simulated machine.
+import sim
 import tasks
 import server/scenarios {
-  becomes_true, check_all_or_nothing, check_concurrent, read_file, run_command, start_command,
-  write_file,
+  becomes_true, check_all_or_nothing, check_concurrent, read_file, power_loss, run_command,
+  set_disk_fault, start_command, write_file,
 }
 
 const arguments = "--journal j --today 2027-01-06"
@@ -135,10 +136,20 @@ test "an entry that's deleted in one window is gone from another" with scenarios
 test "a damaged journal is reported and left alone" with scenarios {
   with_tool(() => {
     _ = sitting("today: A heron.")
-    write_file("j/journal.json", `{"entries": [`)
+    entry = `{"number": 1, "date": "2027-01-06", "text": "A heron."}`
+    damaged = each(
+      `{"entries": [`,
+      `{"entries": [], "next_number": 9223372036854775807}`,
+      `{"entries": [], "next_number": -5}`,
+      "",
+      `{"entrees": [@], "next_number": 2}`,
+      `{"entries": [@], "next_number": 1}`,
+      `{"entries": [@, @], "next_number": 2}`,
+    ).replace("@", entry)
+    write_file("j/journal.json", damaged)
     outcome = run_command(arguments, input: "today: A stork.")
     expect outcome.exit_code == 1 and outcome.stderr.contains("was left as it is")
-    expect read_file("j/journal.json") == `{"entries": [`
+    expect read_file("j/journal.json") == damaged
   })
 }
 
@@ -157,5 +168,57 @@ test "a crash while saving leaves the old journal or the new one" with scenarios
   with_tool(() => {
     _ = sitting("today: A heron.")
     check_all_or_nothing(arguments, input: "today: A stork.")
+  })
+}
+
+test "a deletion and a new dream at once both take effect" with scenarios {
+  with_tool(() => {
+    _ = sitting("today: A heron.\n\ntoday: A piano.")
+    (first, second) =
+      each(("delete 1\nyes", "today: A stork."), ("today: A stork.", "delete 1\nyes"))
+    check_concurrent(arguments, arguments, first_input: first, second_input: second)
+  })
+}
+
+test "a crash while deleting leaves the old journal or the new one" with scenarios {
+  with_tool(() => {
+    _ = sitting("today: A heron.\n\ntoday: A piano.")
+    check_all_or_nothing(arguments, input: "delete 1\nyes")
+  })
+}
+
+test "a journal that can't be saved is reported, and nothing is said to be done" with scenarios {
+  with_tool(() => {
+    _ = sitting("today: A heron.")
+    saved = read_file("j/journal.json")
+    set_disk_fault(:full)
+    outcome = run_command(arguments, input: each("today: A stork.", "delete 1\nyes"))
+    expect outcome.exit_code == 1 and outcome.stderr.starts_with("dreamtown: ")
+    expect not outcome.stdout.contains("Saved as") and not outcome.stdout.contains("is deleted")
+    expect read_file("j/journal.json") == saved
+  })
+}
+
+test "a dream that's said to be saved outlasts a crash or a power cut" with scenarios {
+  with_tool(() => {
+    shown =
+      simulate(() => run_command(arguments, input: "today: A heron.\n\ntoday: A stork.")).stdout
+    power_loss()
+    kept = sitting("journal")
+    if shown.contains("Saved as entry 1") { expect kept.contains("| A heron.") }
+    if shown.contains("Saved as entry 2") { expect kept.contains("| A stork.") }
+  })
+}
+
+test "a deleted dream is in no file, even one that an earlier crash left" with scenarios {
+  with_tool(() => {
+    _ = sitting("today: A secret heron.")
+    _ = simulate(() => run_command(arguments, input: "today: A stork."))
+    expect sitting("delete 1\nyes").contains("Entry 1 is deleted.")
+    power_loss()
+    scenarios.main_host().edit_disk((edit disk) => {
+      expect disk.files.any((name, _) => name.ends_with("journal.json"))
+      expect not disk.files.any((_, contents) => contents.contains("secret"))
+    })
   })
 }

@@ -168,6 +168,10 @@ fn Session.read_dream(edit self, start: Str) -> Text? {
 }
 
 fn Session.delete_entry(edit self, number: Int) {
+  // If a deletion failed at its last step, the entry looks gone, but a power cut would bring it
+  // back.
+  if @journal.find(number) is none { storage.sync(@folder) }
+
   entry = @find_entry(number) else return
   print(narration.entry(entry))
   say("Delete this entry for good? Type yes or no.")

@@ -31,7 +31,16 @@ pub fn change<R>(folder: Path, apply: fn(edit Journal) -> R) -> R {
   io.make_private_folders(folder)
   _lock = io.lock("{folder}/")
   var journal = load(folder)
+  if not (1 <= journal.next_number < Int.max_value()) {
+    fail Damaged { reason: "its next_number can't be an entry's number" }
+  }
+
   outcome = apply(edit journal)
   io.save_private("{folder}/journal.json", json.pretty(json.encode(journal)))
   outcome
+}
+
+// Makes sure that the journal that `load` sees is the one that a power cut would leave.
+pub fn sync(folder: Path) {
+  io.sync(folder) catch io.Error { reason: :missing, .. } {}
 }
