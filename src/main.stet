@@ -5,6 +5,9 @@ import time { Date }
 import ./session
 import ./storage
 
+// Saving the journal is the only way that any file is written.
+claim never uses files except [files.read, storage.change, storage.sync]
+
 // A dream journal that turns your recurring images into a town you can swim above.
 data Options {
   journal: cli.File?,  // keep the journal in this folder, in place of ~/.local/share/dreamtown

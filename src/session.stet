@@ -12,6 +12,7 @@ import ./news
 import ./prose
 import ./storage
 import ./swimmer { Swimmer }
+import ./town { Town }
 import ./view { View }
 
 const help = """
@@ -41,6 +42,8 @@ pub type Session {
   swimmer: Swimmer,
   unread_line: Text? = none,
 }
+  // The town that's shown is never older than the journal that was last read.
+  claim identical(@view.town, Town.of(@journal.entries))
 
 pub fn run(folder: Path, fixed_date: Date?) {
   journal = storage.load(folder)
@@ -108,6 +111,10 @@ fn Session.read_line(edit self) -> Text? {
 
 // Another window may have written or deleted an entry.
 fn Session.refresh(edit self) {
+  claim if succeeds {
+    any storage.load(_) returned saved { @journal.entries == saved.entries }
+  }
+
   @view.today = today(@fixed_date)
   journal = storage.load(@folder)
   if journal.entries == @journal.entries { return }
@@ -168,6 +175,11 @@ fn Session.read_dream(edit self, start: Str) -> Text? {
 }
 
 fn Session.delete_entry(edit self, number: Int) {
+  // Once the deletion is saved, the town is rebuilt from the file.
+  claim if succeeds {
+    after storage.change(_, _) returned _ { Session.refresh returned _ }
+  }
+
   // If a deletion failed at its last step, the entry looks gone, but a power cut would bring it
   // back.
   if @journal.find(number) is none { storage.sync(@folder) }

@@ -28,6 +28,11 @@ pub fn load(folder: Path) -> Journal {
 
 // Reads the journal again under a lock, so that what another window has saved isn't overwritten.
 pub fn change<R>(folder: Path, apply: fn(edit Journal) -> R) -> R {
+  // It only succeeds once it has saved. It saves only what it read, and reads only after locking.
+  claim if succeeds { io.save_private returned _ }
+  claim before io.save_private(_, _) { load returned _ }
+  claim before load(_) { io.lock returned _ }
+
   io.make_private_folders(folder)
   _lock = io.lock("{folder}/")
   var journal = load(folder)
