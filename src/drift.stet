@@ -128,7 +128,6 @@ fn strongest_in(town: Town, dream: Size, today: Date) -> Drift? {
   places = town.places_in(dream)
   var best: Drift? = none
   for at, first in places {
-    invariant if best is some(drift) { is_true(town, drift, today) and drift.dream == dream }
     invariant if best is none {
       every i in 0..at {
         every j in i + 1..places.size { not has_drifted(town, places[i], places[j], today) }

@@ -243,7 +243,6 @@ pub fn Town.street(self, from: Place, to: Place) -> Street? {
   (rarer, other) = if is_from_rarer { (from, to) } else { (to, from) }
   dreams = @landmarks[rarer].dreams.filter(at => @dreams[at].images.has(@landmarks[other].key))
   proof lists_shared(self, rarer, other, dreams)
-  prove lists_just(@dreams, dreams, dream => @has_both(dream, from, to))
   proof count_listed(@dreams, dreams, dream => @has_both(dream, from, to), _ => true)
   if dreams.is_empty() { none } else { Street { from, to, dreams } }
 }

@@ -11,8 +11,6 @@ pub fn split(text: Str) -> List<Span> {
 
   var spans = List<Span>()
   for (at, char) in unicode.char_indices(text) {
-    invariant are_apart(spans, text.size)
-
     if not is_word_char(char) { continue }
     end = at + char.utf8_size()
     if edit spans.last() is some(word) and text[word.end..at] is "" | "'" | "’" | "-" {

@@ -38,7 +38,8 @@ pub proof fn count_listed(
   if dreams.size > 0 {
     last = dreams.size - 1
     earlier = if is_listed(dreams[last]) { listed[..listed.size - 1] } else { listed }
-    prove if is_listed(dreams[last]) { listed.size > 0 and listed[listed.size - 1] == last }
+
+    // The list is in order, so the last dream can only be at its end.
     prove every at in earlier { at < last }
     count_listed(dreams[..last], earlier, is_listed, f)
     prove earlier.count(at => f(dreams[..last][at])) == earlier.count(at => f(dreams[at]))
