@@ -66,6 +66,13 @@ test "swim ends a dream, and isn't written into it" with scenarios {
   })
 }
 
+test "leaving ends a dream, and isn't written into it" with scenarios {
+  with_tool(() => {
+    _ = sitting("A heron stood there.\n{each("wake", "quit")}\nNot this.")
+    expect sitting("journal").contains("Entry 1, 6 January 2027 | A heron stood there. You wake.")
+  })
+}
+
 test "a dated line begins another dream, even with no blank line before it" with scenarios {
   with_tool(() => {
     shown = sitting(
