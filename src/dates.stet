@@ -28,7 +28,9 @@ const max_label_pieces = 7
 pub fn has_label(line: Str) -> Bool {
   pieces = split(line)
   for at, piece in pieces.first_items(max_label_pieces) {
-    is_in_time = piece.gap == ":" and pieces.get(at + 1)?.kind() is some(:number)
+    // The colon of 3:15 isn't the end of a date, but that of 2027-01-03:5 is.
+    is_between_numbers = piece.kind() is :number and pieces.get(at + 1)?.kind() is some(:number)
+    is_in_time = piece.gap == ":" and is_between_numbers and digits_in(pieces[..at + 1]) < 8
     is_at_colon = piece.gap.has(':') or piece.gap.has(';')
     if is_at_colon and not is_in_time and is_label(pieces[..at + 1]) { return true }
   }

@@ -75,6 +75,11 @@ test "a dream that only begins with a number, a day or a colon has no date" {
   expect read(line, today) is none and not looks_dated(line)
 }
 
+test "a dream may begin with a number straight after its date" {
+  expect has_label(each("2027-01-03:2", "yesterday:5 wolves"))
+    and not has_label("10:30-11:30 I slept")
+}
+
 // Every text that's one slip from this one: a key that's added, left out, wrong or too early.
 fn slips(text: Str) -> List<Text> {
   var found = List<Text>()
