@@ -1,6 +1,5 @@
 // Reads the date at the start of a dream. Only three forms are accepted, but many more are noticed,
 // since a date that's taken for the dream's first words would get the dream filed under today.
-import spelling
 import time { Date }
 import unicode
 import ./words
@@ -103,7 +102,18 @@ fn is_short_for(word: Str, names: [Text]) -> Bool {
 
 // Whether it's one of the names, or one slip from it. Too many words are one slip from "may".
 fn is_near(word: Str, names: [Text]) -> Bool {
-  names.any(name => name.size > 3 and spelling.distance(word, name, 1) is not none)
+  names.any(name => name.size > 3 and is_within_a_slip(word.char_list(), name.char_list()))
+}
+
+// Between the start and the end that they share, there's one letter at most, or two that are
+// swapped.
+fn is_within_a_slip(a: [Char], b: [Char]) -> Bool {
+  shorter = min(a.size, b.size)
+  var start = 0, end = 0
+  while start < shorter and a[start] == b[start] { start += 1 }
+  while start + end < shorter and a[a.size - 1 - end] == b[b.size - 1 - end] { end += 1 }
+  (typed, meant) = (a[start..a.size - end], b[start..b.size - end])
+  (typed.size <= 1 and meant.size <= 1) or (typed.size == 2 and typed.reversed() == meant)
 }
 
 const month_names: List<Text> = time.month_names.map(name => name.lower_ascii())

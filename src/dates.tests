@@ -66,6 +66,7 @@ test "a dream that only begins with a number, a day or a colon has no date" {
     "I counted 10000 sheep: all black",
     "swim to march",
     "Room 101: a wolf",
+    "Money: it was everywhere",
     "The wall said 2027-01-03: run",
     "read 20270103",
     "march",
