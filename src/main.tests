@@ -59,6 +59,20 @@ test "a dream with a mistyped date is refused whole, and isn't filed under today
   })
 }
 
+test "a date is refused before the rest of the dream is typed" with scenarios {
+  with_tool(() => {
+    (date, refusal) = each(("2027-01-O3", "That isn't a date"), ("2027-01-07", "hasn't come yet"))
+    window = start_command(arguments)
+    window.type_text("{date}: A wolf came in.\n")
+    expect becomes_true(1s, () => window.stdout().contains(refusal))
+    expect not window.stdout().contains("Go on")
+
+    window.type_text("2027-01-03: A wolf came in.\n\nwake\n")
+    expect window.wait_for_exit(1m) == 0
+    expect sitting("journal").contains("Entry 1, 3 January 2027 | A wolf came in. You wake.")
+  })
+}
+
 test "swim ends a dream, and isn't written into it" with scenarios {
   with_tool(() => {
     expect sitting("A heron stood there.\nswim\nread 1")
