@@ -137,7 +137,12 @@ fn Session.greet(self) {
 }
 
 fn Session.write_dream(edit self, typed_date: Date?, start: Str) {
-  say("(Go on, or end with a blank line. To drop this dream, type cancel.)")
+  // The writer is only asked to go on with a dream whose date can be saved.
+  claim before ask_for_the_rest() {
+    typed_date is some(date) and not date.is_after(old @view.today)
+  }
+
+  ask_for_the_rest()
   text = @read_dream(start) else return say("Nothing was written down.")
   date = typed_date else return say(
     "That isn't a date like {@view.today}, followed by a colon, so nothing was written down. "
@@ -151,6 +156,10 @@ fn Session.write_dream(edit self, typed_date: Date?, start: Str) {
   entry = storage.change(@folder, (edit journal) => journal.add(date, text))
   say("Saved as entry {entry.number}, {prose.date(entry.date)}.")
   @tell_news(before)
+}
+
+fn ask_for_the_rest() {
+  say("(Go on, or end with a blank line. To drop this dream, type cancel.)")
 }
 
 // Returns none if the dream is empty or canceled.
