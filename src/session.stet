@@ -142,16 +142,14 @@ fn Session.write_dream(edit self, typed_date: Date?, start: Str) {
     typed_date is some(date) and not date.is_after(old @view.today)
   }
 
-  ask_for_the_rest()
-  text = @read_dream(start) else return say("Nothing was written down.")
-  date = typed_date else return say(
-    "That isn't a date like {@view.today}, followed by a colon, so nothing was written down. "
+  date = typed_date else return @refuse_dream(
+    "That isn't a date like {@view.today}, followed by a colon. "
       + "If it's how the dream begins, put today: before it."
   )
-  if date.is_after(@view.today) {
-    return say("{prose.date(date)} hasn't come yet, so nothing was written down.")
-  }
+  if date.is_after(@view.today) { return @refuse_dream("{prose.date(date)} hasn't come yet.") }
 
+  ask_for_the_rest()
+  text = @read_dream(start) else return say("Nothing was written down.")
   before = copy @view
   entry = storage.change(@folder, (edit journal) => journal.add(date, text))
   say("Saved as entry {entry.number}, {prose.date(entry.date)}.")
@@ -160,6 +158,14 @@ fn Session.write_dream(edit self, typed_date: Date?, start: Str) {
 
 fn ask_for_the_rest() {
   say("(Go on, or end with a blank line. To drop this dream, type cancel.)")
+}
+
+// The rest may have been pasted already, and mustn't be taken for a dream of today's.
+fn Session.refuse_dream(edit self, reason: Str) {
+  say(reason)
+  say("(This dream won't be kept. Begin it again with its date, or type a blank line.)")
+  _ = @read_dream("")
+  say("That dream wasn't written down.")
 }
 
 // Returns none if the dream is empty or canceled.
