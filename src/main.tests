@@ -100,6 +100,30 @@ test "a dated line begins another dream, even with no blank line before it" with
   })
 }
 
+test "a date with no colon doesn't join the dream above" with scenarios {
+  with_tool(() => {
+    start = each("2027-01-03 ", "3 January 2027\n")
+    expect sitting("2027-01-02: A heron.\n{start}A wolf.").contains("That isn't a date")
+    expect sitting("journal").contains("Entry 1, 2 January 2027 | A heron. You wake.")
+  })
+}
+
+test "a line that isn't UTF-8 doesn't take its dream's date with it" with scenarios {
+  with_tool(() => {
+    input = concat(["2027-01-03: Mum", [0x92], "s cafe.\nA wolf came in."])
+    expect run_command(arguments, input: input).stdout.contains("isn't UTF-8")
+    expect sitting("journal").contains("Entry 1, 3 January 2027 | A wolf came in. You wake.")
+  })
+}
+
+test "a dream that's typed in place of yes or no is kept whole" with scenarios {
+  with_tool(() => {
+    expect sitting("today: A heron.\n\ndelete 1\n2027-01-03: A wolf.\nIt wore my coat.")
+      .contains("Entry 1 is kept.")
+    expect sitting("read 2").contains("Entry 2, 3 January 2027 | A wolf. | It wore my coat.")
+  })
+}
+
 test "a dream is dated when it's typed, in a window that was left open" with scenarios {
   with_tool(() => {
     window = start_command("--journal j")
