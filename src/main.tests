@@ -5,6 +5,7 @@ import server/scenarios {
   becomes_true, check_all_or_nothing, check_concurrent, read_file, power_loss, run_command,
   set_disk_fault, start_command, write_file,
 }
+import ./samples
 
 const arguments = "--journal j --today 2027-01-06"
 
@@ -121,6 +122,49 @@ test "a dream that's typed in place of yes or no is kept whole" with scenarios {
     expect sitting("today: A heron.\n\ndelete 1\n2027-01-03: A wolf.\nIt wore my coat.")
       .contains("Entry 1 is kept.")
     expect sitting("read 2").contains("Entry 2, 3 January 2027 | A wolf. | It wore my coat.")
+  })
+}
+
+type DateForm = right | future | mistyped | no_colon | own_line
+type Lead = nothing | blank_line | takeoff | delete_question
+data TypedDream { lead: Lead, form: DateForm, is_garbled: Bool }
+
+test "whatever comes before a dream, its words are only saved under its own date" (
+  dreams: List<TypedDream>,
+) with scenarios {
+  var input = concat(["2026-12-01: A heron, a heron.\n\n2026-12-01: A heron.\n"])
+  var expected = "Entry 1, 1 December 2026 | A heron, a heron. Entry 2, 1 December 2026 | A heron."
+  var number = 2
+  for at, dream in dreams.first_items(5) {
+    age = 5 - at
+    date = samples.days_ago(age)
+    input.extend(match dream.lead {
+      :nothing => ""
+      :blank_line => "\n"
+      :takeoff => "swim\n"
+      :delete_question => "\ndelete 1\n"
+    })
+
+    input.extend(match dream.form {
+      :right => "{date}: "
+      :future => "{samples.days_ago(-age)}: "
+      :mistyped => "{date}x: "
+      :no_colon => "{date} "
+      :own_line => "{samples.printed_date(age)}\n"
+    })
+
+    if dream.is_garbled { input.push(0x92) }
+    input.extend("Wolf {at} came in.\nFox {at} ran out.\n")
+    if dream.form is :right {
+      number += 1
+      first_line = if dream.is_garbled { "" } else { "| Wolf {at} came in. " }
+      expected.add(" Entry {number}, {samples.printed_date(age)} {first_line}| Fox {at} ran out.")
+    }
+  }
+
+  with_tool(() => {
+    expect run_command(arguments, input: input).exit_code == 0
+    expect sitting("journal").contains("help.) {expected} You wake.")
   })
 }
 
