@@ -24,7 +24,7 @@ const max_label_pieces = 7
 
 // Whether the line begins with something like a date, and then a colon. A semicolon is the same
 // key.
-pub fn has_label(line: Str) -> Bool {
+fn has_label(line: Str) -> Bool {
   pieces = split(line)
   for at, piece in pieces.first_items(max_label_pieces) {
     // The colon of 3:15 isn't the end of a date, but that of 2027-01-03:5 is.

@@ -106,6 +106,11 @@ fn Session.read_line(edit self) -> Text? {
     line = try @input.read_line()
     if line.utf8() is some(text) { return text }
     say("That line isn't UTF-8, so it was left out. Please type it again.")
+
+    // The lines after it still belong to its date, or are refused along with a mistyped one.
+    garbled = line.utf8_lossy()
+    if dates.read(garbled, @view.today) is some((date, _)) { return "{date}:" }
+    if dates.looks_dated(garbled) { return garbled }
   }
 }
 
@@ -178,7 +183,7 @@ fn Session.read_dream(edit self, start: Str) -> Text? {
     if text.equals_no_case_ascii("cancel") { return none }
 
     // The blank line is easy to forget, and these are what would be typed after it.
-    if text is "swim" | "wake" | "quit" or dates.has_label(text) {
+    if text is "swim" | "wake" | "quit" or dates.looks_dated(text) {
       @unread_line = text
       break
     }
@@ -203,6 +208,7 @@ fn Session.delete_entry(edit self, number: Int) {
   print(narration.entry(entry))
   say("Delete this entry for good? Type yes or no.")
   reply = @read_line() else ""
+  if dates.looks_dated(reply) { @unread_line = reply }
   if reply.trim().lower_ascii() is not "yes" | "y" { return say("Entry {number} is kept.") }
 
   before = copy @view
