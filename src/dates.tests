@@ -43,6 +43,23 @@ test "a date in any other form is noticed, and isn't guessed at" {
   expect read("{label} A wolf", today) is none and looks_dated("{label} A wolf")
 }
 
+test "a date that's spelled out is noticed too" {
+  label = each(
+    "A week ago:",
+    "Four days ago:",
+    "Last week:",
+    "Night before last:",
+    "Yesterday's dream:",
+    "Yesterday afternoon:",
+    "Yesterday at 7:30:",
+    "The 3rd:",
+    "Third of January:",
+    "January twenty-first:",
+    "Date: 2027-01-03",
+  )
+  expect read("{label} A wolf", today) is none and looks_dated("{label} A wolf")
+}
+
 test "a dream that only begins with a number, a day or a colon has no date" {
   line = each(
     "At 3:15 I fell",
