@@ -129,6 +129,18 @@ test "no slip in spelling a day or a month leaves a dream looking undated" {
   }
 }
 
+test "no count of days back leaves a dream looking undated" {
+  count = each("a", "one", "two", "six", "ten", "twelve", "12", "a few", "a couple of", "several")
+  unit = each("day", "days", "nights", "mornings", "week", "weeks", "months", "years", "Sundays")
+  expect looks_dated("{each("", "About ", "From ")}{count} {unit} ago: A wolf came in.")
+}
+
+test "no time of an earlier day leaves a dream looking undated" {
+  day = each("Yesterday", "Monday", "Saturday", "last Friday")
+  hour = each("'s dream", " night", " afternoon", " evening", " (nap)", " at 7:30", ", 4 am")
+  expect looks_dated("{each("", "On ", "From ", "Early ")}{day}{hour}: A wolf came in.")
+}
+
 test "every date that's accepted also looks like one" (age: Age, rest: Text) {
   line = "{days_ago(age)}:{rest}"
   expect read(line, today) == (days_ago(age), unicode.trim(rest)) and has_label(line)
