@@ -25,7 +25,7 @@
 - The map draws only the streets between landmarks that are next to each other.
 - Before takeoff, a line of three or more words that isn't a command begins a dream. A dream ends at a blank line, at the end of the input, at a line that's just `swim`, `wake` or `quit`, or at one that begins with a date, even a mistyped one. A line that's just `cancel` drops it.
 - A morning may have several entries, and each is its own dream. A date in the future, or one that's mistyped, is refused at once, and the rest of that dream is skipped.
-- A date is mistyped if the dream begins with something like one, but not with `today:`, `yesterday:` or a real date such as `2027-01-03:`. That covers `2027-01-O3:`, `3 January 2027:`, `Monday:`, `yesterdy:`, and a date with no colon. Such words can still begin a dream, after `today:`.
+- A date is mistyped if the dream begins with something like one, but not with `today:`, `yesterday:` or a real date such as `2027-01-03:`. That covers `2027-01-O3:`, `3 January 2027:`, `Monday:`, `a week ago:`, `yesterdy:`, and a date with no colon. Such words can still begin a dream, after `today:`.
 - A line that isn't UTF-8 is left out, and the program says so. If it began with a date, the rest of its dream keeps that date.
 - Deleting asks first, and an entry's number is never used again. A dated line in place of the answer keeps the entry, and begins a dream.
 - The end of the input counts as leaving.

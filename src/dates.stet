@@ -39,6 +39,7 @@ fn has_label(line: Str) -> Bool {
 
 fn is_label(pieces: [Piece]) -> Bool {
   if is_near(pieces.map(piece => piece.text).join(""), day_names) { return true }
+  if is_spelled_out(pieces) { return true }
 
   kinds =
     pieces.map(piece => if is_near(piece.text, month_names) { Kind.month } else { piece.kind() })
@@ -48,6 +49,24 @@ fn is_label(pieces: [Piece]) -> Bool {
   if digits_in(pieces) > 4 and others <= (if kinds[0] is :number { 2 } else { 1 }) { return true }
   if kinds.has(:month) and kinds.has(:number) and others <= 1 { return true }
   others == 0 and (kinds.has(:day) or pieces.any(piece => piece.is_joined_number()))
+}
+
+// Such as "Yesterday afternoon" or "a week ago". "Last night" and "Today's dream" are today's, and
+// "Sunday dinner" is part of a dream.
+fn is_spelled_out(pieces: [Piece]) -> Bool {
+  is_all_time = pieces.all(piece => {
+    piece.kind() is not :other or time_words.has(piece.text) or ordinals.has(piece.text)
+  })
+
+  if not is_all_time { return false }
+
+  said = pieces.map(piece => piece.text)
+  has_month = pieces.any(piece => piece.kind() is :month)
+  said.any(word => word == "ago" or (word != "today" and day_names.has(word)))
+    or (said.has("last") and said.any(word => word is "week" | "weekend" | "month" | "year"))
+    or (said.has("before") and said.any(word => word is "night" | "morning" | "day"))
+    or (has_month and said.any(word => ordinals.has(word)))
+    or (said.has("the") and pieces.any(piece => piece.is_ordinal_number()))
 }
 
 // With no colon, it has to be plainly a date. "Monday came" and "3, 2, 1, go" are dreams.
@@ -96,6 +115,10 @@ fn Piece.is_joined_number(self) -> Bool {
   @kind() is :number and @gap is "-" | "/" | "." | "–" | "—"
 }
 
+fn Piece.is_ordinal_number(self) -> Bool {
+  @kind() is :number and ["st", "nd", "rd", "th"].any(ending => @text.ends_with(ending))
+}
+
 fn is_short_for(word: Str, names: [Text]) -> Bool {
   word.size >= 3 and names.any(name => name.starts_with(word))
 }
@@ -124,4 +147,16 @@ const day_names: List<Text> = [
 ]
 
 const fillers: Set<Text> =
-  words.word_set("on the of last before morning night nights day days week weeks two three")
+  words.word_set("date on the of last before morning night nights day days week weeks two three")
+
+// These only count as part of a date when there's a colon after it.
+const time_words: Set<Text> = words.word_set(
+  "a an about at from in early late s dream nap am pm afternoon evening mornings weekend month months "
+    + "year years few couple several one four five six seven eight nine ten eleven twelve twenty "
+    + "thirty mondays tuesdays wednesdays thursdays fridays saturdays sundays"
+)
+
+const ordinals: Set<Text> = words.word_set(
+  "first second third fourth fifth sixth seventh eighth ninth tenth eleventh twelfth thirteenth "
+    + "fourteenth fifteenth sixteenth seventeenth eighteenth nineteenth twentieth thirtieth"
+)

@@ -78,6 +78,15 @@ test "a dream that only begins with a number, a day or a colon has no date" {
     "It was Monday: no school",
     "Yesterday I was a wolf",
     "Last night: a wolf",
+    "Today's dream: a wolf",
+    "Early in the morning: a wolf",
+    "At 10.30: a wolf",
+    "The 10:30; I missed it",
+    "Sunday dinner; everyone was there",
+    "A sun: huge and red",
+    "Before: a wolf",
+    "Second dream: a wolf",
+    "2nd: a wolf",
     "The sun said: hello",
     "1 match was left",
     "I counted 10000 sheep: all black",
