@@ -222,6 +222,23 @@ test "an entry that's deleted in one window is gone from another" with scenarios
   })
 }
 
+test "a journal that's replaced at the question doesn't lose an entry that wasn't shown"
+    with scenarios {
+  with_tool(() => {
+    _ = sitting("today: A heron.")
+    window = start_command(arguments)
+    window.type_text("delete 1\n")
+    expect becomes_true(1s, () => window.stdout().contains("Type yes or no."))
+    restored =
+      `{"entries": [{"number": 1, "date": "2027-01-06", "text": "A wolf."}], "next_number": 2}`
+    write_file("j/journal.json", restored)
+    window.type_text("yes\nwake\n")
+    expect window.wait_for_exit(1m) == 0
+    expect sitting("read 1").contains("| A wolf.")
+    expect window.stdout().contains("Entry 1 has changed since it was shown, so it's kept.")
+  })
+}
+
 test "a damaged journal is reported and left alone" with scenarios {
   with_tool(() => {
     _ = sitting("today: A heron.")
