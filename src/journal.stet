@@ -5,8 +5,7 @@ import time { Date }
 pub data Entry { number: Int, date: Date, text: Text }
 
 pub type Journal { pub readonly entries: List<Entry> = [], pub readonly next_number: Int = 1 }
-  // A number names one entry, and is never used again. So deleting by number is safe even if
-  // another window has changed the journal since the number was shown.
+  // A number names one entry, and is never used again.
   claim every entry in @entries { entry.number < @next_number }
   claim every i in 1..@entries.size { @entries[i - 1].number < @entries[i].number }
 
@@ -24,14 +23,15 @@ pub fn Journal.add(edit self, date: Date, text: Str) -> Entry {
   entry
 }
 
-// Returns false if there's no such entry.
-pub fn Journal.remove(edit self, number: Int) -> Bool {
-  claim result == (old @entries).any(entry => entry.number == number)
-  claim every entry in @entries { entry.number != number and (old @entries).has(entry) }
-  claim every entry in old @entries { entry.number == number or @entries.has(entry) }
+// Returns false if there's no such entry. Its number isn't enough to go by, since the file may have
+// been replaced by another copy since the entry was shown.
+pub fn Journal.remove(edit self, shown: Entry) -> Bool {
+  claim result == (old @entries).has(shown)
+  claim every entry in @entries { entry != shown and (old @entries).has(entry) }
+  claim every entry in old @entries { entry == shown or @entries.has(entry) }
   claim @next_number == old @next_number
 
-  at = @entries.find_where(entry => entry.number == number) else return false
+  at = @entries.find_where(entry => entry.number == shown.number) else return false
   _ = @entries.remove(at)
   true
 }

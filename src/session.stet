@@ -212,7 +212,7 @@ fn Session.delete_entry(edit self, number: Int) {
   if reply.trim().lower_ascii() is not "yes" | "y" { return say("Entry {number} is kept.") }
 
   before = copy @view
-  was_there = storage.change(@folder, (edit journal) => journal.remove(number))
+  was_there = storage.change(@folder, (edit journal) => journal.remove(entry))
   say(if was_there { "Entry {number} is deleted." } else { "Entry {number} was already deleted." })
   @tell_news(before)
 }

@@ -244,7 +244,7 @@ test "after a deletion, it's as if the entry had never been written" (
   }
 
   for sketch in sketches { _ = control.add(samples.days_ago(sketch.age), sketch.text()) }
-  expect journal.remove(at + 1)
+  expect journal.remove(journal.entries[at])
 
   // Landing is left out, since it shows the entries' numbers.
   moves: List<Move> = [:wander, :map, :directory, :stroke(:south)]
