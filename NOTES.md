@@ -27,6 +27,6 @@
 - A morning may have several entries, and each is its own dream. A date in the future, or one that's mistyped, is refused at once, and the rest of that dream is skipped.
 - A date is mistyped if the dream begins with something like one, but not with `today:`, `yesterday:` or a real date such as `2027-01-03:`. That covers `2027-01-O3:`, `3 January 2027:`, `Monday:`, `a week ago:`, `yesterdy:`, and a date with no colon. Such words can still begin a dream, after `today:`.
 - A line that isn't UTF-8 is left out, and the program says so. If it began with a date, the rest of its dream keeps that date.
-- Deleting asks first, and an entry's number is never used again. A dated line in place of the answer keeps the entry, and begins a dream.
+- Deleting asks first, and an entry's number is never used again. An entry that has changed on disk since it was shown is kept. A dated line in place of the answer keeps the entry, and begins a dream.
 - The end of the input counts as leaving.
 - If the journal can't be read or saved, the program says why and exits with 1. It never overwrites a damaged journal.

@@ -31,7 +31,7 @@ pub fn Journal.remove(edit self, shown: Entry) -> Bool {
   claim every entry in old @entries { entry == shown or @entries.has(entry) }
   claim @next_number == old @next_number
 
-  at = @entries.find_where(entry => entry.number == shown.number) else return false
+  at = @entries.find(shown) else return false
   _ = @entries.remove(at)
   true
 }

@@ -212,8 +212,13 @@ fn Session.delete_entry(edit self, number: Int) {
   if reply.trim().lower_ascii() is not "yes" | "y" { return say("Entry {number} is kept.") }
 
   before = copy @view
-  was_there = storage.change(@folder, (edit journal) => journal.remove(entry))
-  say(if was_there { "Entry {number} is deleted." } else { "Entry {number} was already deleted." })
+  outcome = storage.change(@folder, (edit journal) => {
+    if journal.remove(entry) { return "is deleted" }
+    if journal.find(number) is none { return "was already deleted" }
+    "has changed since it was shown, so it's kept"
+  })
+
+  say("Entry {number} {outcome}.")
   @tell_news(before)
 }
 
