@@ -76,14 +76,14 @@ test "a date is refused before the rest of the dream is typed" with scenarios {
 
 test "swim ends a dream, and isn't written into it" with scenarios {
   with_tool(() => {
-    expect sitting("A heron stood there.\nswim\nread 1")
+    expect sitting("A heron stood there.\n{each("swim", "Swim")}\nread 1")
       .contains("second dream. Entry 1, 6 January 2027 | A heron stood there. You wake.")
   })
 }
 
 test "leaving ends a dream, and isn't written into it" with scenarios {
   with_tool(() => {
-    _ = sitting("A heron stood there.\n{each("wake", "quit")}\nNot this.")
+    _ = sitting("A heron stood there.\n{each("wake", "quit", "Wake", "QUIT")}\nNot this.")
     expect sitting("journal").contains("Entry 1, 6 January 2027 | A heron stood there. You wake.")
   })
 }
