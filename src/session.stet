@@ -183,7 +183,7 @@ fn Session.read_dream(edit self, start: Str) -> Text? {
     if text.equals_no_case_ascii("cancel") { return none }
 
     // The blank line is easy to forget, and these are what would be typed after it.
-    if text is "swim" | "wake" | "quit" or dates.looks_dated(text) {
+    if text.lower_ascii() is "swim" | "wake" | "quit" or dates.looks_dated(text) {
       @unread_line = text
       break
     }
