@@ -24,6 +24,17 @@ test "a long clause is cut, and says so" {
   expect quote("not {nine} heron {nine} 10", "heron") == "“…{nine} heron {nine}…” (3 January 2027)"
 }
 
+test "a quotation that stops at a line break inside a clause says so" {
+  expect quote("I did not\nkill the heron\nin the end.", "heron")
+    == "“…kill the heron…” (3 January 2027)"
+  expect quote("It rained.\nA heron came,\nall wet.", "heron") == "“A heron came” (3 January 2027)"
+}
+
+test "a number is quoted with its sign" {
+  phrase = each("It fell to -5 by the heron on the ice", "$5 bought the heron", "The heron was 50%")
+  expect quote("{phrase}.", "heron") == "“{phrase}” (3 January 2027)"
+}
+
 test "a quotation is made of whole words, and has its image" (pieces: List<Text>) {
   text = pieces.join(" heron ")
   all_words = words.split(text)
