@@ -35,6 +35,31 @@ test "a number is quoted with its sign" {
   expect quote("{phrase}.", "heron") == "“{phrase}” (3 January 2027)"
 }
 
+const unpunctuated: List<Str> = [
+  "not", "piano", "x-ray", "-5", "−5", "+2", "$5", "-£20", "50%", "30°", "5€", "-40°",
+]
+
+fn typed_out(choices: [(u8, Bool)]) -> List<(Str, Str)> {
+  choices.map(((choice, is_break)) => {
+    (unpunctuated[Int(choice) % unpunctuated.size], if is_break { "\n" } else { " " })
+  })
+}
+
+test "within a clause, a quotation stops only between words, and marks each cut" (
+  before: List<(u8, Bool)>,
+  after: List<(u8, Bool)>,
+) {
+  start = typed_out(before).map(((word, gap)) => "{word}{gap}").join("")
+  end = typed_out(after).map(((word, gap)) => "{gap}{word}").join("")
+  found = about(samples.entries([(3, "{start}heron{end}")])[0], "heron")
+  (kept_start, some(kept_end)) = found.phrase.cut_text("heron") else panic("it has its word")
+  (lost_start, lost_end) = (start.trim_suffix(kept_start), end.trim_prefix(kept_end))
+  expect lost_start.is_empty() or lost_start.trim_end() != lost_start
+  expect lost_end.is_empty() or lost_end.trim_start() != lost_end
+  expect found.is_cut_before == not lost_start.is_empty()
+  expect found.is_cut_after == not lost_end.is_empty()
+}
+
 test "a quotation is made of whole words, and has its image" (pieces: List<Text>) {
   text = pieces.join(" heron ")
   all_words = words.split(text)
