@@ -48,7 +48,7 @@ spec fn is_phrase_about(text: Str, spans: [Span], phrase: Span, key: Str) -> Boo
     }
 }
 
-// A side is cut if the phrase stops there only because it was getting long.
+// A side is cut if the phrase stops there only because it was getting long, or the line ended.
 data Excerpt { span: Span, is_cut_before: Bool, is_cut_after: Bool }
 
 // How strongly two neighboring words are separated, weakest first.
@@ -82,9 +82,15 @@ fn choose_excerpt(text: Str, key: Str) -> Excerpt {
   start = if first < center and is_joiner(text, spans[first]) { first + 1 } else { first }
   Excerpt {
     span: Span { start: spans[start].start, end: spans[last].end },
-    is_cut_before: pause_before(text, spans, first) is :slight,
-    is_cut_after: pause_before(text, spans, last + 1) is :slight,
+    is_cut_before: is_cut_before(text, spans, first),
+    is_cut_after: is_cut_before(text, spans, last + 1),
   }
+}
+
+fn is_cut_before(text: Str, spans: [Span], at: Int) -> Bool {
+  if at == 0 or at == spans.size { return false }
+  gap = text[spans[at - 1].end..spans[at].start]
+  pause_before(text, spans, at) is :slight or (gap.has('\n') and gap.is_blank())
 }
 
 // A joining word that comes early in a clause is seldom a pause, as in "My brother and I ran".

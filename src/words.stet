@@ -5,14 +5,15 @@ import unicode
 // A word, as the bytes from `start` up to `end` of its text.
 pub data Span { start: Size, end: Size }
 
-// An apostrophe or a hyphen between letters is part of the word, as in "merry-go-round".
+// An apostrophe or a hyphen between letters is part of the word, as in "merry-go-round". So is a
+// number's sign, since a quotation mustn't turn -5 into 5.
 pub fn split(text: Str) -> List<Span> {
   claim are_apart(result, text.size)
 
   var spans = List<Span>()
   for (at, char) in unicode.char_indices(text) {
-    if not is_word_char(char) { continue }
     end = at + char.utf8_size()
+    if not is_word_char(char) and not is_number_sign(text[..at], char, text[end..]) { continue }
     if edit spans.last() is some(word) and text[word.end..at] is "" | "'" | "’" | "-" {
       word.end = end
     } else {
@@ -35,6 +36,22 @@ fn is_word_char(char: Char) -> Bool {
     or unicode.is_digit(char)
     or unicode.category(char) is :nonspacing_mark | :spacing_mark
 }
+
+// Such as those of -$5, 50% and 30°, but not the dashes of "wolves--5 of them".
+fn is_number_sign(take before: Str, char: Char, take after: Str) -> Bool {
+  (previous, next) = (before.next_back() else ' ', after.next_char() else ' ')
+  if unicode.is_digit(previous) {
+    return (char is '%' | '°' or is_currency(char)) and not is_word_char(next) and next != '-'
+  }
+
+  if is_currency(char) { return unicode.is_digit(next) and not is_word_char(previous) }
+  first_digit = if is_currency(next) { after.next_char() else ' ' } else { next }
+  char is '-' | '−' | '+'
+    and unicode.is_digit(first_digit)
+    and (previous.is_space() or previous is '(' | '"' | '“')
+}
+
+fn is_currency(char: Char) -> Bool { unicode.category(char) is :currency_symbol }
 
 // The word in lower case, without a possessive ending.
 pub fn spelling(word: Str) -> Text {

@@ -4,6 +4,8 @@ test "words keep their inner apostrophes and hyphens" {
   expect words_of("'Mum’s merry-go-round'--it wasn't—here")
     == ["Mum’s", "merry-go-round", "it", "wasn't", "here"]
   expect words_of("cafe\u{301} 101, дом") == ["cafe\u{301}", "101", "дом"]
+  expect words_of("-$5, (30°) wolves--5 US$5 50%-off")
+    == ["-$5", "30°", "wolves", "5", "US", "5", "50", "off"]
   expect words_of(" ... ").is_empty()
 }
 
@@ -27,7 +29,8 @@ test "different images have different keys" {
 }
 
 test "common words and numbers aren't images" {
-  expect image_key(each("The", "wasn’t", "it's", "I'd", "dreams", "goes", "x", "101")) is none
+  expect image_key(each("The", "wasn’t", "it's", "I'd", "dreams", "goes", "x", "101", "-$5"))
+    is none
 }
 
 test "a text's images come once each, in order" {
