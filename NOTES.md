@@ -5,7 +5,12 @@
 - **What counts as recurring?** We say two different entries. A word that's repeated inside one entry isn't a landmark.
 - **What counts as neglect?** We say not being dreamed. Visiting a landmark doesn't lift its mist.
 - **What if nothing has drifted together lately?** We say so on leaving, and don't make up a pair.
-- **Is "Yesterday I was a wolf" yesterday's dream?** We say that it's today's, since a day's name with no colon may be part of the dream. Nor can we notice a slip that makes another real date, such as 2026 for 2027. The date is shown when the dream is saved.
+- **Is "Yesterday I was a wolf" yesterday's dream?** We say that it's today's, since a day's name with no colon may be part of the dream. So are `yesterday - a wolf` and a day that we don't know, such as `Christmas Eve:`. Nor can we notice a slip that makes another real date, such as 2026 or 0027 for 2027. The date is shown when the dream is saved, and the only way to correct it is to delete the entry and type it again. We could ask for the date of every dream.
+- **May a dream have paragraphs?** We say no: a blank line ends it. So when older dreams are pasted in, a second paragraph, or one under a date and a blank line, is saved as a dream of today's, and can raise a false landmark. A date could last until the next one, but then last night's dream would need `today:` after an older one.
+- **Should a dream with a refused date be kept?** We skip it, and say so at once. That includes one that only looks dated, such as "May 1984 was…" or "20,000 bees; all angry". If a later line looks like that, the lines above it are saved and the rest are skipped. Piped input still exits with 0. We could hold the words and ask for their date.
+- **Should closing the window keep a half-typed dream?** We say no. Nothing is saved until the dream ends, so Ctrl-C or a failed save loses it.
+- **How well must words be matched?** We go by spelling and short lists. "Heroes", "wives" and "brownies" don't match their singulars, "he leaves" matches "a leaf", and a well, or a friend called May or Will, is never a landmark. A dictionary would mend the plurals, and a list of the writer's own could mend the rest.
+- **Will anyone pipe in years of dreams?** Each dream is saved, and the town rebuilt, before the next is read. So a year takes about 2 seconds and four years about 30, and the time grows with the square. An import command could save once.
 
 ## Rules that must always hold
 1. Every quotation is my own words, word for word, with the date of the entry that it came from.
