@@ -179,6 +179,16 @@ test "a dream is dated when it's typed, in a window that was left open" with sce
   })
 }
 
+test "Dr. doesn't end a quotation, and isn't a landmark" with scenarios {
+  with_tool(() => {
+    shown = sitting(
+      "2027-01-04: The heron bit Dr. Jones.\n\n2027-01-05: A heron flew to Dr. Jones.\n\nheron"
+    )
+    expect shown.contains("5 January 2027. Heron and Jones rise from the water.")
+    expect shown.contains("“The heron bit Dr. Jones” (4 January 2027)")
+  })
+}
+
 test "leaving brings a question about two places that have drifted together" with scenarios {
   with_tool(() => {
     expect sitting("2026-11-01: A heron.\n\n2026-11-02: A piano.")
