@@ -60,6 +60,38 @@ test "within a clause, a quotation stops only between words, and marks each cut"
   expect found.is_cut_after == not lost_end.is_empty()
 }
 
+const titles: List<Str> = ["Mr", "Mrs", "Ms", "Dr", "St", "dr", "MRS", "ex-Mrs"]
+
+test "a title's full stop changes nothing about a quotation, and a title is no image" (
+  before: List<(u8, Bool)>,
+  after: List<(u8, Bool)>,
+) {
+  typed = before + [(0, false)] + after
+  var pieces = List<Text>()
+  for at, (choice, is_break) in typed {
+    word = if choice % 3 == 0 { "Jones" } else { "{titles[Int(choice) % titles.size]}." }
+    pieces.push(
+      "{if at == before.size { "heron" } else { word }}{if is_break { "\n" } else { " " }}"
+    )
+  }
+
+  text = pieces.join("")
+  expect quote(text, "heron").replace(".", "") == quote(text.replace(".", ""), "heron")
+  expect words.images(text).all((key, _) => key is "heron" | "jone" | "ex-mr")
+}
+
+test "a title isn't parted from its name, but a sentence can still end near one" {
+  phrase = each(
+    "I saw the heron with Mr. and Mrs. Jones",
+    "The heron bit Dr.Jones",
+    "The heron came 1st",
+    "The heron had two drums",
+  )
+  expect quote("{phrase}. It rained.", "heron") == "“{phrase}” (3 January 2027)"
+  expect quote("A heron on Baker St{each("...", ".!", "?")} It rained.", "heron")
+    == "“A heron on Baker St” (3 January 2027)"
+}
+
 test "a quotation is made of whole words, and has its image" (pieces: List<Text>) {
   text = pieces.join(" heron ")
   all_words = words.split(text)
