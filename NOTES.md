@@ -21,12 +21,12 @@
 6. The question that I get on leaving is about two places that really have drifted together lately.
 
 ## Other rules
-- Words are matched by the rules of English. Case, possessives and most plurals don't matter, but tenses do. Numbers, single letters and the words in src/common_words.txt are never landmarks.
+- Words are matched by the rules of English. Case, possessives and most plurals don't matter, but tenses do. Numbers, single letters, the titles Mr, Mrs, Ms, Dr and St, and the words in src/common_words.txt are never landmarks.
 - A landmark is in mist once it hasn't been dreamed for 14 days, and sunk at 30. A sunk one shows no phrases from the air, but can still be landed on.
 - Closeness is the share of the dreams with either of two landmarks that have both. A landmark's neighborhood has its closest companion, and any other whose closeness is 60% or more. So a new entry can move landmarks.
 - Two places have drifted together if they were closer in the last 14 days, counting today, than before that. The pair comes from the newest dream that has one.
 - A street is named for a word from the first dream that its ends shared, and one that isn't a landmark if it can be.
-- A quotation that stops in the middle of a clause has … there, even at the end of a line. A number is quoted with its sign, as in -5, $5 or 50%. Runs of spaces are shown as one, and control characters as �, but the file keeps them.
+- A quotation that stops in the middle of a clause has … there, even at the end of a line. A title's full stop doesn't end a sentence, even in "down Baker St. Then". A number is quoted with its sign, as in -5, $5 or 50%. Runs of spaces are shown as one, and control characters as �, but the file keeps them.
 - The map draws only the streets between landmarks that are next to each other.
 - Before takeoff, a line of three or more words that isn't a command begins a dream. A dream ends at a blank line, at the end of the input, at a line that's just `swim`, `wake` or `quit`, or at one that begins with a date, even a mistyped one. A line that's just `cancel` drops it.
 - A morning may have several entries, and each is its own dream. A date in the future, or one that's mistyped, is refused at once, and the rest of that dream is skipped.

@@ -89,7 +89,7 @@ fn choose_excerpt(text: Str, key: Str) -> Excerpt {
 
 fn is_cut_before(text: Str, spans: [Span], at: Int) -> Bool {
   if at == 0 or at == spans.size { return false }
-  gap = text[spans[at - 1].end..spans[at].start]
+  gap = gap_before(text, spans, at)
   pause_before(text, spans, at) is :slight or (gap.has('\n') and gap.is_blank())
 }
 
@@ -97,13 +97,14 @@ fn is_cut_before(text: Str, spans: [Span], at: Int) -> Bool {
 fn pause_before(text: Str, spans: [Span], at: Int) -> Pause {
   pause = punctuation_before(text, spans, at)
   if pause is not :slight or at < 3 or not is_joiner(text, spans[at]) { return pause }
+  if is_after_title(text, spans, at) { return :slight }  // As in "Mr. and Mrs. Jones".
   is_early = [at - 2, at - 1].any(before => punctuation_before(text, spans, before) is not :slight)
   if is_early { :slight } else { :conjunction }
 }
 
 fn punctuation_before(text: Str, spans: [Span], at: Int) -> Pause {
   if at == 0 or at == spans.size { return :sentence }
-  gap = text[spans[at - 1].end..spans[at].start]
+  gap = gap_before(text, spans, at)
 
   // Stopping at the writer's own quotation marks keeps them from being confused with ours.
   if gap.chars.any(char => char is '\n' | '"' | '“' | '”') { return :sentence }
@@ -111,6 +112,17 @@ fn punctuation_before(text: Str, spans: [Span], at: Int) -> Pause {
   if gap.chars.any(char => char is '.' | '!' | '?' | '…' | '(' | ')') { return :sentence }
   if gap.chars.any(char => char is ',' | ';' | ':' | '—' | '–' | '-') { return :clause }
   :slight
+}
+
+// What's between a word and the one before it, apart from a title's full stop.
+fn gap_before(text: Str, spans: [Span], at: Int) -> Str {
+  gap = text[spans[at - 1].end..spans[at].start]
+  if is_after_title(text, spans, at) { gap.trim_prefix(".") } else { gap }
+}
+
+fn is_after_title(text: Str, spans: [Span], at: Int) -> Bool {
+  previous = spans[at - 1]
+  text[previous.end..].starts_with(".") and words.is_title(text[previous.start..previous.end])
 }
 
 fn is_joiner(text: Str, word: Span) -> Bool {

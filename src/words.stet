@@ -89,7 +89,12 @@ pub spec fn is_image(text: Str, word: Span, key: Str) -> Bool {
 }
 
 const common_list: Str = embed "common_words.txt"
-const common_words: Set<Text> = word_set(common_list)
+const title_list = "mr mrs ms dr st"
+const common_words: Set<Text> = word_set("{common_list} {title_list}")
+const titles: Set<Text> = word_set(title_list)
+
+// Whether a full stop after this word is part of it, as in "Dr. Jones" or "the ex-Mrs. Jones".
+pub fn is_title(word: Str) -> Bool { titles.has((word.cut_last('-').1 else word).lower_ascii()) }
 
 pub fn word_set(list: Str) -> Set<Text> {
   var set = Set<Text>()
