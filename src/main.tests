@@ -74,6 +74,15 @@ test "a date is refused before the rest of the dream is typed" with scenarios {
   })
 }
 
+test "a dream may begin with a short sentence" with scenarios {
+  with_tool(() => {
+    expect sitting("swin\nSwim.").count("That isn't a command.") == 2
+    _ = sitting("Falling again.\nThe stairs went on for ever.\n\n")
+    expect sitting("journal")
+      .contains("Entry 1, 6 January 2027 | Falling again. | The stairs went on for ever. You wake.")
+  })
+}
+
 test "swim ends a dream, and isn't written into it" with scenarios {
   with_tool(() => {
     expect sitting("A heron stood there.\n{each("swim", "Swim")}\nread 1")
