@@ -12,6 +12,31 @@ test "a sentence that begins like a command is a sentence" {
   expect parse(line, today) == :sentence(line)
 }
 
+const some_words: List<Str> = ["Falling", "again", "Mum’s", "teeth", "I", "ran", "夢", "Oh,"]
+
+test "one or two words are a sentence just when they end like one" (first: u8, second: u8?) {
+  var text = "{some_words[Int(first) % some_words.size]}"
+  if second is some(choice) { text.add(" {some_words[Int(choice) % some_words.size]}") }
+  for mark in [".", "!", "?", "…", "...", "?!"] {
+    expect parse("{text}{mark} ", today) == :sentence("{text}{mark}")
+  }
+
+  for mark in ["", ",", ":"] {
+    expect parse("{text}{mark}", today) == :unknown("{text}{mark}")
+  }
+}
+
+test "a command with an end mark is neither a command nor a sentence" {
+  command = each("Swim", "swim heron", "Go north", "Wake up", "q", "help", "read 3", "delete 3")
+  line = "{command}{each(".", "!", "?", "…", "...")}"
+  expect parse(line, today) == :unknown(line)
+}
+
+test "marks alone aren't a sentence" {
+  line = each(".", "...", "??", "! !")
+  expect parse(line, today) == :unknown(line) and parse("?", today) == :help
+}
+
 test "a date before a colon begins a dream" {
   expect parse("2027-01-03: wake", today) == :dated_dream(samples.days_ago(3), "wake")
 }
