@@ -19,14 +19,32 @@ pub type Command =
   | sentence(Text)
   | unknown(Text)
 
-// A shorter line is more likely a mistyped command than the start of a dream.
-const min_sentence_words = 3
-
 pub fn parse(line: Str, today: Date) -> Command {
   text = unicode.trim(line)
   if dates.read(text, today) is some((date, rest)) { return :dated_dream(date, rest) }
   if dates.looks_dated(text) { return :dated_dream(none, text) }
+  parse_command(text) else if is_sentence(text) { :sentence(text) } else { :unknown(text) }
+}
 
+// A shorter line is more likely a mistyped command, unless it ends as a sentence does.
+const min_sentence_words = 3
+
+fn is_sentence(text: Str) -> Bool {
+  unmarked = without_end_marks(text)
+  unicode.words(text).size >= min_sentence_words
+    or (unmarked != text and parse_command(unmarked) is none)
+}
+
+pub fn without_end_marks(text: Str) -> Str {
+  var rest = text, end = text.size
+  while rest.next_back() is some(char) and (char is '.' | '!' | '?' | '…' or char.is_space()) {
+    end -= char.utf8_size()
+  }
+
+  text[..end]
+}
+
+fn parse_command(text: Str) -> Command? {
   lower = unicode.lower(text)
   typed = unicode.words(lower)
   if parse_move(typed) is some(move) { return :move(move) }
@@ -39,7 +57,7 @@ pub fn parse(line: Str, today: Date) -> Command {
     ["delete", word] | ["delete", "entry", word] if entry_number(word) is some(number) =>
       :delete_entry(number)
     ["wake" | "leave" | "quit" | "exit" | "q"] | ["wake", "up"] => :leave
-    else => if typed.size >= min_sentence_words { :sentence(text) } else { :unknown(text) }
+    else => none
   }
 }
 

@@ -83,6 +83,15 @@ test "a dream may begin with a short sentence" with scenarios {
   })
 }
 
+test "a short sentence begins no dream in the air, or if it's a landmark's name" with scenarios {
+  with_tool(() => {
+    _ = sitting("today: A heron.\n\ntoday: A heron, a moon.")
+    shown = sitting(each("swim\nFalling again.", "Heron!"))
+    expect shown.contains("That isn't a command.") and not shown.contains("Go on")
+    expect sitting("Moon!").contains("Saved as entry 3")
+  })
+}
+
 test "swim ends a dream, and isn't written into it" with scenarios {
   with_tool(() => {
     expect sitting("A heron stood there.\n{each("swim", "Swim")}\nread 1")

@@ -79,7 +79,7 @@ fn Session.answer(edit self, command: Command) -> Next {
     :move(move) => print(@swimmer.make(move, @view))
     :leave => return :leave
     :dated_dream(date, start) => @write_dream(date, start)
-    :sentence(start) if @swimmer.spot() is none => @write_dream(@view.today, start)
+    :sentence(start) if @begins_dream(start) => @write_dream(@view.today, start)
     :unknown(word) if @view.find(word) is not none => print(@swimmer.make(:swim_to(word), @view))
     :sentence(_) | :unknown(_) =>
       say("That isn't a command. Type help, or put today: before it if it's a dream.")
@@ -87,6 +87,11 @@ fn Session.answer(edit self, command: Command) -> Next {
 
   Console.print("")
   :stay
+}
+
+// A landmark's name is a command too, so "Heron." is like "Swim."
+fn Session.begins_dream(self, sentence: Str) -> Bool {
+  @swimmer.spot() is none and @view.find(commands.without_end_marks(sentence)) is none
 }
 
 fn say(text: Str) { print(prose.wrap(text)) }
