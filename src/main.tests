@@ -119,6 +119,14 @@ test "a dated line begins another dream, even with no blank line before it" with
   })
 }
 
+test "a date with a blank line under it still dates its dream" with scenarios {
+  with_tool(() => {
+    shown = sitting("2027-01-03:\n\nA wolf stood at the gate.\n\n")
+    expect shown.contains("Saved as entry 1, 3 January 2027. You wake.")
+    expect sitting("journal").contains("3 January 2027 | A wolf stood at the gate. You wake.")
+  })
+}
+
 test "a date with no colon doesn't join the dream above" with scenarios {
   with_tool(() => {
     start = each("2027-01-03 ", "3 January 2027\n")
