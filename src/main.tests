@@ -153,7 +153,15 @@ test "a dream that's typed in place of yes or no is kept whole" with scenarios {
 
 type DateForm = right | future | mistyped | no_colon | own_line
 type Lead = nothing | blank_line | takeoff | delete_question
-data TypedDream { lead: Lead, form: DateForm, is_garbled: Bool }
+
+table Gap     | text: Str {
+  same_line   | ""
+  next_line   | "\n"
+  blank_line  | "\n\n"
+  blank_lines | "\r\n \r\n\t\n\n"
+}
+
+data TypedDream { lead: Lead, form: DateForm, gap: Gap, is_garbled: Bool }
 
 test "whatever comes before a dream, its words are only saved under its own date" (
   dreams: List<TypedDream>,
@@ -179,6 +187,7 @@ test "whatever comes before a dream, its words are only saved under its own date
       :own_line => "{samples.printed_date(age)}\n"
     })
 
+    input.extend(dream.gap.text)
     if dream.is_garbled { input.push(0x92) }
     input.extend("Wolf {at} came in.\nFox {at} ran out.\n")
     if dream.form is :right {
