@@ -19,22 +19,39 @@ pub fn read(line: Str, today: Date) -> (Date, Text)? {
 // Whether the line seems meant to begin with a date, however badly that was typed.
 pub fn looks_dated(line: Str) -> Bool { has_label(line) or has_bare_date(split(line)) }
 
+// Whether the line looks dated, and has none of its dream's words yet.
+pub fn is_alone(line: Str) -> Bool {
+  pieces = split(line)
+  rest = pieces[label_size(pieces) else 0..]
+  garbled_words = pieces.count(piece => not piece.is_about_time())
+  looks_dated(line) and garbled_words <= 1 and (rest.is_empty() or is_all_date(rest))
+}
+
+// It has to end as a date does, since "the sun" isn't Sunday.
+fn is_all_date(pieces: [Piece]) -> Bool {
+  last = pieces.last() else return false
+  pieces.all(piece => piece.is_about_time())
+    and pieces.any(piece => piece.kind() is :number)
+    and (last.kind() is :number | :month or last.text is "am" | "pm" or day_names.has(last.text))
+}
+
 // As many as "the 3rd of January 2027, 7:30" has.
 const max_label_pieces = 7
 
 // Whether the line begins with something like a date, and then a colon. A semicolon is the same
 // key.
-fn has_label(line: Str) -> Bool {
-  pieces = split(line)
+fn has_label(line: Str) -> Bool { label_size(split(line)) is not none }
+
+fn label_size(pieces: [Piece]) -> Size? {
   for at, piece in pieces.first_items(max_label_pieces) {
     // The colon of 3:15 isn't the end of a date, but that of 2027-01-03:5 is.
     is_between_numbers = piece.kind() is :number and pieces.get(at + 1)?.kind() is some(:number)
     is_in_time = piece.gap == ":" and is_between_numbers and digits_in(pieces[..at + 1]) < 8
     is_at_colon = piece.gap.has(':') or piece.gap.has(';')
-    if is_at_colon and not is_in_time and is_label(pieces[..at + 1]) { return true }
+    if is_at_colon and not is_in_time and is_label(pieces[..at + 1]) { return at + 1 }
   }
 
-  false
+  none
 }
 
 fn is_label(pieces: [Piece]) -> Bool {
@@ -54,11 +71,7 @@ fn is_label(pieces: [Piece]) -> Bool {
 // Such as "Yesterday afternoon" or "a week ago". "Last night" and "Today's dream" are today's, and
 // "Sunday dinner" is part of a dream.
 fn is_spelled_out(pieces: [Piece]) -> Bool {
-  is_all_time = pieces.all(piece => {
-    piece.kind() is not :other or time_words.has(piece.text) or ordinals.has(piece.text)
-  })
-
-  if not is_all_time { return false }
+  if not pieces.all(piece => piece.is_about_time()) { return false }
 
   said = pieces.map(piece => piece.text)
   has_month = pieces.any(piece => piece.kind() is :month)
@@ -104,6 +117,10 @@ fn Piece.kind(self) -> Kind {
   if is_short_for(@text, month_names) { return :month }
   if is_short_for(@text, day_names) or @text == "ago" { return :day }
   if fillers.has(@text) { :filler } else { :other }
+}
+
+fn Piece.is_about_time(self) -> Bool {
+  @kind() is not :other or time_words.has(@text) or ordinals.has(@text)
 }
 
 fn Piece.digits(self) -> Int { @text.char_list().count(char => unicode.is_digit(char)) }

@@ -107,6 +107,22 @@ test "a dream may begin with a number straight after its date" {
     and not has_label("10:30-11:30 I slept")
 }
 
+test "a date is alone on its line until the dream's words begin" {
+  date = each(
+    "2027-01-03:",
+    "2027-01-O3:",
+    "2027-01-03",
+    "3 January 2027",
+    "3 Janury:",
+    "yesterdy:",
+    "A week ago:",
+    "2027-01-03 07:30:",
+    "Monday: 3 January, 4 am",
+  )
+  expect is_alone(date) and not is_alone("{date} {each("A wolf", "the sun.", "She said:")}")
+  expect not is_alone(each("", "42", "Monday"))
+}
+
 // Every text that's one slip from this one: a key that's added, left out, wrong or too early.
 fn slips(text: Str) -> List<Text> {
   var found = List<Text>()

@@ -143,6 +143,13 @@ test "a line that isn't UTF-8 doesn't take its dream's date with it" with scenar
   })
 }
 
+test "a blank line ends a dream whose only line wasn't UTF-8" with scenarios {
+  with_tool(() => {
+    input = concat(["2027-01-03: Mum", [0x92], "s cafe.\n\njournal"])
+    expect run_command(arguments, input: input).stdout.contains("The journal is empty.")
+  })
+}
+
 test "a dream that's typed in place of yes or no is kept whole" with scenarios {
   with_tool(() => {
     expect sitting("today: A heron.\n\ndelete 1\n2027-01-03: A wolf.\nIt wore my coat.")

@@ -4,7 +4,7 @@ import system
 import time { Date }
 import unicode
 import zone
-import ./commands { Command }
+import ./commands
 import ./dates
 import ./journal { Entry, Journal }
 import ./narration
@@ -33,6 +33,9 @@ const help = """
     wake              leave, with a question to take along
   """
 
+// A line that isn't UTF-8 is garbled. Its words are left out, but its date still counts.
+data Line { text: Text, is_garbled: Bool = false }
+
 pub type Session {
   folder: Path,
   fixed_date: Date?,
@@ -40,7 +43,7 @@ pub type Session {
   journal: Journal,
   view: View,
   swimmer: Swimmer,
-  unread_line: Text? = none,
+  unread_line: Line? = none,
 }
   // The town that's shown is never older than the journal that was last read.
   claim identical(@view.town, Town.of(@journal.entries))
@@ -60,7 +63,7 @@ pub fn run(folder: Path, fixed_date: Date?) {
   session.greet()
   while session.read_line() is some(line) {
     session.refresh()
-    if session.answer(commands.parse(line, session.view.today)) is :leave { break }
+    if session.answer(line) is :leave { break }
   }
 
   session.refresh()
@@ -69,8 +72,8 @@ pub fn run(folder: Path, fixed_date: Date?) {
 
 type Next = stay | leave
 
-fn Session.answer(edit self, command: Command) -> Next {
-  match command {
+fn Session.answer(edit self, line: Line) -> Next {
+  match commands.parse(line.text, @view.today) {
     :nothing => return :stay
     :help => Console.print(help)
     :list_entries => @list_entries()
@@ -78,8 +81,11 @@ fn Session.answer(edit self, command: Command) -> Next {
     :delete_entry(number) => @delete_entry(number)
     :move(move) => print(@swimmer.make(move, @view))
     :leave => return :leave
-    :dated_dream(date, start) => @write_dream(date, start)
-    :sentence(start) if @begins_dream(start) => @write_dream(@view.today, start)
+    :dated_dream(date, _) if line.is_garbled => @write_dream(date, "", is_date_alone: false)
+    :dated_dream(date, start) =>
+      @write_dream(date, start, if date is none { dates.is_alone(start) } else { start.is_empty() })
+    :sentence(start) if @begins_dream(start) =>
+      @write_dream(@view.today, start, is_date_alone: false)
     :unknown(word) if @view.find(word) is not none => print(@swimmer.make(:swim_to(word), @view))
     :sentence(_) | :unknown(_) =>
       say("That isn't a command. Type help, or put today: before it if it's a dream.")
@@ -105,17 +111,14 @@ fn today(fixed_date: Date?) -> Date {
   fixed_date else zone.local(system.time_zone()).to_local(Clock.now()).date
 }
 
-fn Session.read_line(edit self) -> Text? {
+fn Session.read_line(edit self) -> Line? {
   if @unread_line.take() is some(line) { return line }
   loop {
-    line = try @input.read_line()
-    if line.utf8() is some(text) { return text }
+    bytes = try @input.read_line()
+    if bytes.utf8() is some(text) { return Line { text } }
     say("That line isn't UTF-8, so it was left out. Please type it again.")
-
-    // The lines after it still belong to its date, or are refused along with a mistyped one.
-    garbled = line.utf8_lossy()
-    if dates.read(garbled, @view.today) is some((date, _)) { return "{date}:" }
-    if dates.looks_dated(garbled) { return garbled }
+    garbled = bytes.utf8_lossy()
+    if dates.looks_dated(garbled) { return Line { text: garbled, is_garbled: true } }
   }
 }
 
@@ -146,7 +149,7 @@ fn Session.greet(self) {
   Console.print("")
 }
 
-fn Session.write_dream(edit self, typed_date: Date?, start: Str) {
+fn Session.write_dream(edit self, typed_date: Date?, start: Str, is_date_alone: Bool) {
   // The writer is only asked to go on with a dream whose date can be saved.
   claim before ask_for_the_rest() {
     typed_date is some(date) and not date.is_after(old @view.today)
@@ -154,12 +157,15 @@ fn Session.write_dream(edit self, typed_date: Date?, start: Str) {
 
   date = typed_date else return @refuse_dream(
     "That isn't a date like {@view.today}, followed by a colon. "
-      + "If it's how the dream begins, put today: before it."
+      + "If it's how the dream begins, put today: before it.",
+    is_date_alone,
   )
-  if date.is_after(@view.today) { return @refuse_dream("{prose.date(date)} hasn't come yet.") }
+  if date.is_after(@view.today) {
+    return @refuse_dream("{prose.date(date)} hasn't come yet.", is_date_alone)
+  }
 
   ask_for_the_rest()
-  text = @read_dream(start) else return say("Nothing was written down.")
+  text = @read_dream(start, is_date_alone) else return say("Nothing was written down.")
   before = copy @view
   entry = storage.change(@folder, (edit journal) => journal.add(date, text))
   say("Saved as entry {entry.number}, {prose.date(entry.date)}.")
@@ -171,29 +177,31 @@ fn ask_for_the_rest() {
 }
 
 // The rest may have been pasted already, and mustn't be taken for a dream of today's.
-fn Session.refuse_dream(edit self, reason: Str) {
+fn Session.refuse_dream(edit self, reason: Str, is_date_alone: Bool) {
   say(reason)
   say("(This dream won't be kept. Begin it again with its date, or type a blank line.)")
-  _ = @read_dream("")
+  _ = @read_dream("", is_date_alone)
   say("That dream wasn't written down.")
 }
 
 // Returns none if the dream is empty or canceled.
-fn Session.read_dream(edit self, start: Str) -> Text? {
-  var lines = List<Text>()
+fn Session.read_dream(edit self, start: Str, is_date_alone: Bool) -> Text? {
+  var lines = List<Text>(), awaits_words = is_date_alone
   if not start.is_empty() { lines.push(start) }
   while @read_line() is some(line) {
-    text = unicode.trim(line)
+    text = unicode.trim(line.text)
+    if text.is_empty() and awaits_words { continue }
     if text.is_empty() { break }
     if text.equals_no_case_ascii("cancel") { return none }
 
     // The blank line is easy to forget, and these are what would be typed after it.
     if text.lower_ascii() is "swim" | "wake" | "quit" or dates.looks_dated(text) {
-      @unread_line = text
+      @unread_line = line
       break
     }
 
     lines.push(text)
+    awaits_words = false
   }
 
   if lines.is_empty() { none } else { lines.join("\n") }
@@ -212,9 +220,9 @@ fn Session.delete_entry(edit self, number: Int) {
   entry = @find_entry(number) else return
   print(narration.entry(entry))
   say("Delete this entry for good? Type yes or no.")
-  reply = @read_line() else ""
-  if dates.looks_dated(reply) { @unread_line = reply }
-  if reply.trim().lower_ascii() is not "yes" | "y" { return say("Entry {number} is kept.") }
+  reply = @read_line() else Line { text: "" }
+  if dates.looks_dated(reply.text) { @unread_line = reply }
+  if reply.text.trim().lower_ascii() is not "yes" | "y" { return say("Entry {number} is kept.") }
 
   before = copy @view
   outcome = storage.change(@folder, (edit journal) => {
