@@ -60,6 +60,18 @@ test "a dream with a mistyped date is refused whole, and isn't filed under today
   })
 }
 
+test "a line that only looks dated isn't thrown away, nor is what follows it" with scenarios {
+  with_tool(() => {
+    dream =
+      "I was in the old house.\nMay 1984 was on the calendar.\nMy mother was cooking fish.\n\n"
+    outcome = run_command(arguments, input: dream)
+    expect outcome.stdout.ends_with(
+      "This dream wasn't saved:\n  | May 1984 was on the calendar.\n  | My mother was cooking fish.\n"
+    )
+    expect outcome.exit_code == 1
+  })
+}
+
 test "a date is refused before the rest of the dream is typed" with scenarios {
   with_tool(() => {
     (date, refusal) = each(("2027-01-O3", "That isn't a date"), ("2027-01-07", "hasn't come yet"))
