@@ -17,8 +17,10 @@ fn with_tool(scene: fn()) {
 fn sitting(input: Str) -> Text {
   outcome = run_command(arguments, input: input)
   expect outcome.exit_code == 0 and outcome.stderr == ""
-  outcome.stdout.words().list().join(" ")
+  unwrapped(outcome.stdout)
 }
+
+fn unwrapped(shown: Str) -> Text { shown.words().list().join(" ") }
 
 test "a dream is there to read in the next sitting" with scenarios {
   with_tool(() => {
@@ -182,12 +184,12 @@ table Gap     | text: Str {
 
 data TypedDream { lead: Lead, form: DateForm, gap: Gap, is_garbled: Bool }
 
-test "whatever comes before a dream, its words are only saved under its own date" (
+test "whatever comes before a dream, it's saved under its own date or else printed back" (
   dreams: List<TypedDream>,
 ) with scenarios {
   var input = concat(["2026-12-01: A heron, a heron.\n\n2026-12-01: A heron.\n"])
   var expected = "Entry 1, 1 December 2026 | A heron, a heron. Entry 2, 1 December 2026 | A heron."
-  var number = 2
+  var number = 2, unsaved = ""
   for at, dream in dreams.first_items(5) {
     age = 5 - at
     date = samples.days_ago(age)
@@ -198,26 +200,46 @@ test "whatever comes before a dream, its words are only saved under its own date
       :delete_question => "\ndelete 1\n"
     })
 
-    input.extend(match dream.form {
+    heading = match dream.form {
       :right => "{date}: "
       :future => "{samples.days_ago(-age)}: "
       :mistyped => "{date}x: "
       :no_colon => "{date} "
       :own_line => "{samples.printed_date(age)}\n"
-    })
+    }
 
-    input.extend(dream.gap.text)
+    input.extend("{heading}{dream.gap.text}")
     if dream.is_garbled { input.push(0x92) }
     input.extend("Wolf {at} came in.\nFox {at} ran out.\n")
-    if dream.form is :right {
-      number += 1
-      first_line = if dream.is_garbled { "" } else { "| Wolf {at} came in. " }
-      expected.add(" Entry {number}, {samples.printed_date(age)} {first_line}| Fox {at} ran out.")
+
+    first_line = if dream.is_garbled { "" } else { "| Wolf {at} came in. " }
+    lines = "{first_line}| Fox {at} ran out."
+    match dream.form {
+      :right => {
+        number += 1
+        expected.add(" Entry {number}, {samples.printed_date(age)} {lines}")
+      }
+      :future => unsaved.add(" This dream, dated {6 + age} January 2027, wasn't saved: {lines}")
+      :mistyped | :no_colon | :own_line => {
+        unsaved.add(" This dream wasn't saved: ")
+        unsaved.add(
+          if dream.form is :own_line or dream.gap is not :same_line {
+            "| {heading.trim()} {lines}"
+          } else if dream.is_garbled {
+            lines
+          } else {
+            "| {heading}{lines.trim_prefix("| ")}"
+          }
+        )
+      }
     }
   }
 
   with_tool(() => {
-    expect run_command(arguments, input: input).exit_code == 0
+    outcome = run_command(arguments, input: input)
+    shown = unwrapped(outcome.stdout)
+    expect shown.ends_with(unsaved) and shown.count("wasn't saved") == unsaved.count("wasn't saved")
+    expect outcome.exit_code == Int(not unsaved.is_empty())
     expect sitting("journal").contains("help.) {expected} You wake.")
   })
 }
