@@ -15,24 +15,32 @@ pub type Command =
   | delete_entry(Int)
   | move(Move)
   | leave
-  | dated_dream(Date?, Text)  // The date is none if it was mistyped.
+  | answer(Answer)
+  | dated_dream(Date, Text)
+  | misdated_dream(Text)
   | sentence(Text)
   | unknown(Text)
+
+// What's to become of the oldest held dream. The date is none if it was mistyped.
+pub type Answer = keep(Date?) | cancel
 
 pub fn parse(line: Str, today: Date) -> Command {
   text = unicode.trim(line)
   if dates.read(text, today) is some((date, rest)) { return :dated_dream(date, rest) }
-  if dates.looks_dated(text) { return :dated_dream(none, text) }
-  parse_command(text) else if is_sentence(text) { :sentence(text) } else { :unknown(text) }
+  if parse_answer(text, today) is some(answer) { return :answer(answer) }
+  if dates.looks_dated(text) { return :misdated_dream(text) }
+  parse_command(text) else if is_sentence(text, today) { :sentence(text) } else { :unknown(text) }
 }
 
 // A shorter line is more likely a mistyped command, unless it ends as a sentence does.
 const min_sentence_words = 3
 
-fn is_sentence(text: Str) -> Bool {
+fn is_sentence(text: Str, today: Date) -> Bool {
   unmarked = without_end_marks(text)
   unicode.words(text).size >= min_sentence_words
-    or (unmarked != text and parse_command(unmarked) is none)
+    or (unmarked != text
+      and parse_command(unmarked) is none
+      and parse_answer(unmarked, today) is none)
 }
 
 pub fn without_end_marks(text: Str) -> Str {
@@ -42,6 +50,19 @@ pub fn without_end_marks(text: Str) -> Str {
   }
 
   text[..end]
+}
+
+// "Keep running" and "Keep the sun." may begin dreams, so keep needs something like a date.
+fn parse_answer(text: Str, today: Date) -> Answer? {
+  if without_end_marks(text) != text { return none }
+  lower = unicode.lower(text)
+  typed = unicode.words(lower)
+  match typed {
+    ["cancel"] => :cancel
+    ["keep", word] if dates.parse(word, today) is some(date) => :keep(date)
+    ["keep", ..] if dates.looks_like_one(typed[1..].join(" ")) => :keep(none)
+    else => none
+  }
 }
 
 fn parse_command(text: Str) -> Command? {

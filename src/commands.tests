@@ -27,7 +27,18 @@ test "one or two words are a sentence just when they end like one" (first: u8, s
 }
 
 test "a command with an end mark is neither a command nor a sentence" {
-  command = each("Swim", "swim heron", "Go north", "Wake up", "q", "help", "read 3", "delete 3")
+  command = each(
+    "Swim",
+    "swim heron",
+    "Go north",
+    "Wake up",
+    "q",
+    "help",
+    "read 3",
+    "delete 3",
+    "Cancel",
+    "keep today",
+  )
   line = "{command}{each(".", "!", "?", "…", "...")}"
   expect parse(line, today) == :unknown(line)
 }
@@ -35,6 +46,20 @@ test "a command with an end mark is neither a command nor a sentence" {
 test "marks alone aren't a sentence" {
   line = each(".", "...", "??", "! !")
   expect parse(line, today) == :unknown(line) and parse("?", today) == :help
+}
+
+test "keep is an answer if something like a date follows it" {
+  expect parse(each("keep today", " KEEP  Today "), today) == :answer(:keep(today))
+  expect parse(each("Keep yesterday", "keep 2027-01-05"), today)
+    == :answer(:keep(samples.days_ago(1)))
+
+  bad = each("2027-02-30", "2027-01-O3", "2027-01-03:", "3/1", "3 January", "Monday", "yesterdy")
+  expect parse("keep {bad}", today) == :answer(:keep(none))
+}
+
+test "a dream may begin like an answer" {
+  line = each("Keep running.", "Keep the sun.", "Keep January 3 free", "Cancel the wedding")
+  expect parse(line, today) == :sentence(line)
 }
 
 test "a date before a colon begins a dream" {

@@ -7,13 +7,20 @@ import ./words
 // The date, and the rest of the line, if it begins with today:, yesterday: or one like 2027-01-03:.
 pub fn read(line: Str, today: Date) -> (Date, Text)? {
   (label, some(rest)) = line.cut(':') else return none
-  date = try match unicode.trim(label).lower_ascii() {
-    "today" => some(today)
-    "yesterday" => today.plus_days(-1)
-    else => Date.parse(unicode.trim(label))
-  }
+  (try parse(unicode.trim(label), today), unicode.trim(rest))
+}
 
-  (date, unicode.trim(rest))
+pub fn parse(text: Str, today: Date) -> Date? {
+  match text.lower_ascii() {
+    "today" => today
+    "yesterday" => today.plus_days(-1)
+    else => Date.parse(text)
+  }
+}
+
+// Whether all of the text seems meant as a date, as what follows `keep` should be.
+pub fn looks_like_one(text: Str) -> Bool {
+  is_alone("{text}:") and (not text.has(' ') or split(text).all(piece => piece.is_about_time()))
 }
 
 // Whether the line seems meant to begin with a date, however badly that was typed.

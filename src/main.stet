@@ -18,9 +18,12 @@ Options is cli.Cli { journal as "--journal FOLDER", today as "--today DATE" }
 
 fn main() -> u8 {
   options = cli.read<Options>("dreamtown") catch e { return cli.report(e) }
-  session.run(options.journal?.path() else storage.default_folder(), options.today) catch e {
+  ending = session.run(
+    options.journal?.path() else storage.default_folder(),
+    options.today,
+  ) catch e {
     return io.report(1, "dreamtown: {system.unquoted_line("{e}")}")
   }
 
-  0
+  if ending is :all_saved { 0 } else { 1 }
 }

@@ -14,9 +14,9 @@ fn with_tool(scene: fn()) {
 }
 
 // Types the lines in one sitting, and returns what's printed, with the wrapping undone.
-fn sitting(input: Str) -> Text {
+fn sitting(input: Str, exit_code: Int = 0) -> Text {
   outcome = run_command(arguments, input: input)
-  expect outcome.exit_code == 0 and outcome.stderr == ""
+  expect outcome.exit_code == exit_code and outcome.stderr == ""
   unwrapped(outcome.stdout)
 }
 
@@ -40,23 +40,25 @@ test "typos, canceled dreams and dreams of the future aren't saved" with scenari
     expect sitting("jornal").contains("That isn't a command.")
     expect sitting("show me everything\ncancel").contains("Nothing was written down.")
     expect sitting("today:\n\n").contains("Nothing was written down.")
-    expect sitting("2027-01-07: A heron.").contains("7 January 2027 hasn't come yet")
-    expect sitting("2026-02-30: A heron.\nIt wore my coat.").contains("That isn't a date")
-    expect sitting("3/1/27: A heron.").contains("That isn't a date")
+    expect sitting("2027-01-07: A heron.", exit_code: 1).contains("7 January 2027 hasn't come yet")
+    expect sitting("2026-02-30: A heron.\nIt wore my coat.", exit_code: 1)
+      .contains("That isn't a date")
+    expect sitting("3/1/27: A heron.", exit_code: 1).contains("That isn't a date")
     expect sitting("delete entry 1").contains("There's no entry 1.")
     expect run_command(arguments, input: [0xff, '\n']).stdout.contains("isn't UTF-8")
     expect read_file("j/journal.json") is none
   })
 }
 
-test "a dream with a mistyped date is refused whole, and isn't filed under today" with scenarios {
+test "a dream with a mistyped date is held whole, and isn't filed under today" with scenarios {
   with_tool(() => {
     start = each("2027-0103: ", "2027-01-O3: ", "3 January 2027: ", "2027-01-03 ", "2027-01-03\n")
     dream = "{start}A wolf came in.\nIt wore my coat."
-    expect sitting(dream).contains("That isn't a date like 2027-01-06, followed by a colon")
+    expect sitting(dream, exit_code: 1)
+      .contains("That isn't a date like 2027-01-06, followed by a colon")
     expect read_file("j/journal.json") is none
 
-    // The refusal's advice works.
+    // After today:, such words are just part of the dream.
     expect sitting("today: {dream}\n\nread 1")
       .contains("Entry 1, 6 January 2027 | {start.replace("\n", " | ")}A wolf came in.")
   })
@@ -74,17 +76,58 @@ test "a line that only looks dated isn't thrown away, nor is what follows it" wi
   })
 }
 
-test "a date is refused before the rest of the dream is typed" with scenarios {
+test "a dream with a bad date is taken whole, and then asked about" with scenarios {
   with_tool(() => {
-    (date, refusal) = each(("2027-01-O3", "That isn't a date"), ("2027-01-07", "hasn't come yet"))
+    (date, reason, text) = each(
+      ("2027-01-O3", "That isn't a date", "2027-01-O3: A wolf came in."),
+      ("2027-01-07", "hasn't come yet", "A wolf came in."),
+    )
     window = start_command(arguments)
     window.type_text("{date}: A wolf came in.\n")
-    expect becomes_true(1s, () => window.stdout().contains(refusal))
-    expect not window.stdout().contains("Go on")
+    expect becomes_true(1s, () => window.stdout().contains("Go on"))
 
-    window.type_text("2027-01-03: A wolf came in.\n\nwake\n")
+    window.type_text("It sat.\n\n")
+    expect becomes_true(1s, () => window.stdout().contains("Which morning"))
+    shown = unwrapped(window.stdout())
+    expect shown.contains(reason)
+    expect shown.contains("isn't saved yet. The held dream begins: | {text} It sat. Which morning")
+
+    window.type_text("Keep YESTERDAY\nwake\n")
     expect window.wait_for_exit(1m) == 0
-    expect sitting("journal").contains("Entry 1, 3 January 2027 | A wolf came in. You wake.")
+    expect sitting("journal").contains("Entry 1, 5 January 2027 | {text} | It sat. You wake.")
+  })
+}
+
+test "a dream stays held until an answer can be carried out" with scenarios {
+  with_tool(() => {
+    shown = sitting(
+      "2028-01-03: A heron sat on the roof.\n\nkeep 2028-01-03\nkeep 2027-02-30\nkeep 2027-01-03"
+    )
+    expect shown.count("still held. The held dream begins: | A heron sat on the roof.") == 2
+    expect sitting("journal")
+      .contains("help.) Entry 1, 3 January 2027 | A heron sat on the roof. You wake.")
+  })
+}
+
+test "an answer is for the oldest held dream, which each prompt shows" with scenarios {
+  with_tool(() => {
+    shown = sitting("2028-01-01: A fox.\n\n2028-01-02: A whale.\n\nCANCEL\nkeep today\ncancel")
+    expect shown.contains(
+      "waits its turn: | A whale. 2 dreams are held. Your answer is for the oldest, which begins: "
+        + "| A fox. Which"
+    )
+    expect shown.contains("That dream is dropped. The held dream begins: | A whale. Which")
+    expect shown.contains("Saved as entry 1, 6 January 2027. No dream is held")
+    expect sitting("journal").contains("help.) Entry 1, 6 January 2027 | A whale. You wake.")
+  })
+}
+
+test "a long held dream is asked about by its beginning, and printed back in full" with scenarios {
+  with_tool(() => {
+    dream = "3/1: {"A heron came. ".repeat(50)}Goodbye."
+    shown = sitting("{dream}\n{each("wake", "\nexit", "")}", exit_code: 1)
+    expect shown.contains("… Which morning") and shown.count("Goodbye.") == 1
+    expect shown.replace(" | ", " ").ends_with("This dream wasn't saved: {dream}")
   })
 }
 
@@ -123,7 +166,8 @@ test "leaving ends a dream, and isn't written into it" with scenarios {
 test "a dated line begins another dream, even with no blank line before it" with scenarios {
   with_tool(() => {
     shown = sitting(
-      "2027-01-02: A heron.\n3:15 came.\n2027-01-03: 5 wolves.\n2027-01-O4: A fox.\nyesterday: Snow."
+      "2027-01-02: A heron.\n3:15 came.\n2027-01-03: 5 wolves.\n2027-01-O4: A fox.\nyesterday: Snow.",
+      exit_code: 1,
     )
     expect shown.count("Saved as entry") == 3 and shown.count("That isn't a date") == 1
     expect sitting("journal").contains(
@@ -144,7 +188,8 @@ test "a date with a blank line under it still dates its dream" with scenarios {
 test "a date with no colon doesn't join the dream above" with scenarios {
   with_tool(() => {
     start = each("2027-01-03 ", "3 January 2027\n")
-    expect sitting("2027-01-02: A heron.\n{start}A wolf.").contains("That isn't a date")
+    expect sitting("2027-01-02: A heron.\n{start}A wolf.", exit_code: 1)
+      .contains("That isn't a date")
     expect sitting("journal").contains("Entry 1, 2 January 2027 | A heron. You wake.")
   })
 }

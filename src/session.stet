@@ -4,8 +4,9 @@ import system
 import time { Date }
 import unicode
 import zone
-import ./commands
+import ./commands { Answer }
 import ./dates
+import ./holding { Draft, Heading, Holding }
 import ./journal { Entry, Journal }
 import ./narration
 import ./news
@@ -43,12 +44,15 @@ pub type Session {
   journal: Journal,
   view: View,
   swimmer: Swimmer,
+  held: Holding,
   unread_line: Line? = none,
 }
   // The town that's shown is never older than the journal that was last read.
   claim identical(@view.town, Town.of(@journal.entries))
 
-pub fn run(folder: Path, fixed_date: Date?) {
+pub type Ending = all_saved | some_unsaved
+
+pub fn run(folder: Path, fixed_date: Date?) -> Ending {
   journal = storage.load(folder)
   view = View.of(journal.entries, today(fixed_date))
   var session = Session {
@@ -58,6 +62,7 @@ pub fn run(folder: Path, fixed_date: Date?) {
     journal,
     view,
     swimmer: Swimmer.new(),
+    held: Holding.new(),
   }
 
   session.greet()
@@ -68,6 +73,8 @@ pub fn run(folder: Path, fixed_date: Date?) {
 
   session.refresh()
   print(prose.paragraphs(["You wake."] + narration.parting_question(session.view)))
+  for draft in session.held.drafts { print(draft.printed_back()) }
+  if session.held.drafts.is_empty() { :all_saved } else { :some_unsaved }
 }
 
 type Next = stay | leave
@@ -81,14 +88,17 @@ fn Session.answer(edit self, line: Line) -> Next {
     :delete_entry(number) => @delete_entry(number)
     :move(move) => print(@swimmer.make(move, @view))
     :leave => return :leave
-    :dated_dream(date, _) if line.is_garbled => @write_dream(date, "", is_date_alone: false)
-    :dated_dream(date, start) =>
-      @write_dream(date, start, if date is none { dates.is_alone(start) } else { start.is_empty() })
-    :sentence(start) if @begins_dream(start) =>
-      @write_dream(@view.today, start, is_date_alone: false)
+    :answer(answer) => @settle(answer)
+    :dated_dream(date, _) if line.is_garbled => @write_dream(:dated(date), "")
+    :misdated_dream(_) if line.is_garbled => @write_dream(:mistyped, "")
+    :dated_dream(date, start) => @write_dream(:dated(date), start, is_date_alone: start.is_empty())
+    :misdated_dream(start) => @write_dream(:mistyped, start, is_date_alone: dates.is_alone(start))
+    :sentence(start) if @begins_dream(start) => @write_dream(:undated, start)
     :unknown(word) if @view.find(word) is not none => print(@swimmer.make(:swim_to(word), @view))
-    :sentence(_) | :unknown(_) =>
+    :sentence(_) | :unknown(_) => {
       say("That isn't a command. Type help, or put today: before it if it's a dream.")
+      @ask_for_an_answer()
+    }
   }
 
   Console.print("")
@@ -149,39 +159,48 @@ fn Session.greet(self) {
   Console.print("")
 }
 
-fn Session.write_dream(edit self, typed_date: Date?, start: Str, is_date_alone: Bool) {
-  // The writer is only asked to go on with a dream whose date can be saved.
-  claim before ask_for_the_rest() {
-    typed_date is some(date) and not date.is_after(old @view.today)
+fn Session.write_dream(edit self, heading: Heading, start: Str, is_date_alone: Bool = false) {
+  say("(Go on, or end with a blank line. To drop this dream, type cancel.)")
+  match (@read_dream(start, is_date_alone), holding.morning(heading, @view.today)) {
+    (none, _) => say("Nothing was written down.")
+    (some(text), some(date)) => {
+      @save(date, text)
+      @tell_news()
+    }
+    (some(text), none) => {
+      @held.hold(Draft { heading, text })
+      print(@held.notice(@view.today))
+    }
   }
 
-  date = typed_date else return @refuse_dream(
-    "That isn't a date like {@view.today}, followed by a colon. "
-      + "If it's how the dream begins, put today: before it.",
-    is_date_alone,
-  )
-  if date.is_after(@view.today) {
-    return @refuse_dream("{prose.date(date)} hasn't come yet.", is_date_alone)
-  }
+  @ask_for_an_answer()
+}
 
-  ask_for_the_rest()
-  text = @read_dream(start, is_date_alone) else return say("Nothing was written down.")
-  before = copy @view
+fn Session.save(self, date: Date, text: Str) {
   entry = storage.change(@folder, (edit journal) => journal.add(date, text))
   say("Saved as entry {entry.number}, {prose.date(entry.date)}.")
-  @tell_news(before)
 }
 
-fn ask_for_the_rest() {
-  say("(Go on, or end with a blank line. To drop this dream, type cancel.)")
-}
+fn Session.ask_for_an_answer(self) { print(@held.prompt(@view.today)) }
 
-// The rest may have been pasted already, and mustn't be taken for a dream of today's.
-fn Session.refuse_dream(edit self, reason: Str, is_date_alone: Bool) {
-  say(reason)
-  say("(This dream won't be kept. Begin it again with its date, or type a blank line.)")
-  _ = @read_dream("", is_date_alone)
-  say("That dream wasn't written down.")
+fn Session.settle(edit self, answer: Answer) {
+  oldest = @held.drafts.first() else return say("No dream is held, so there's nothing to answer.")
+  match answer {
+    :keep(none) => say("That isn't a date like {@view.today}, so the dream is still held.")
+    :keep(some(date)) if date.is_after(@view.today) =>
+      say("{prose.date(date)} hasn't come yet, so the dream is still held.")
+    :keep(some(date)) => {
+      @save(date, oldest.text)
+      @held.release()
+      @tell_news()
+    }
+    :cancel => {
+      @held.release()
+      say("That dream is dropped.")
+    }
+  }
+
+  @ask_for_an_answer()
 }
 
 // Returns none if the dream is empty or canceled.
@@ -224,7 +243,6 @@ fn Session.delete_entry(edit self, number: Int) {
   if dates.looks_dated(reply.text) { @unread_line = reply }
   if reply.text.trim().lower_ascii() is not "yes" | "y" { return say("Entry {number} is kept.") }
 
-  before = copy @view
   outcome = storage.change(@folder, (edit journal) => {
     if journal.remove(entry) { return "is deleted" }
     if journal.find(number) is none { return "was already deleted" }
@@ -232,10 +250,11 @@ fn Session.delete_entry(edit self, number: Int) {
   })
 
   say("Entry {number} {outcome}.")
-  @tell_news(before)
+  @tell_news()
 }
 
-fn Session.tell_news(edit self, before: View) {
+fn Session.tell_news(edit self) {
+  before = copy @view
   @refresh()
   for sentence in news.between(before, @view) { say(sentence) }
 }
