@@ -98,6 +98,25 @@ test "a dream with a bad date is taken whole, and then asked about" with scenari
   })
 }
 
+const wolf_dream = "2027-01-03: A wolf stood at the gate.\n\nThen the wolf ate my coat.\n\n"
+
+test "a second paragraph isn't taken for a dream of today's" with scenarios {
+  with_tool(() => {
+    shown = unwrapped(run_command(arguments, input: "{wolf_dream}town").stdout)
+    expect not shown.contains("Wolf") and shown.contains("isn't saved yet")
+    expect sitting("journal")
+      .contains("help.) Entry 1, 3 January 2027 | A wolf stood at the gate. You wake.")
+  })
+}
+
+test "a held dream that's kept for today is its own entry" with scenarios {
+  with_tool(() => {
+    expect sitting("{wolf_dream}keep today")
+      .contains("Saved as entry 2, 6 January 2027. Wolf rises from the water. You wake.")
+    expect sitting("read 2").contains("Entry 2, 6 January 2027 | Then the wolf ate my coat. You")
+  })
+}
+
 test "a dream stays held until an answer can be carried out" with scenarios {
   with_tool(() => {
     shown = sitting(
