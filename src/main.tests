@@ -6,6 +6,7 @@ import server/scenarios {
   set_disk_fault, start_command, write_file,
 }
 import ./samples
+import ./sittings { Model, Step }
 
 const arguments = "--journal j --today 2027-01-06"
 
@@ -306,6 +307,21 @@ test "whatever comes before a dream, it's saved under its own date or else print
     expect outcome.exit_code == Int(not unsaved.is_empty())
     expect sitting("journal").contains("help.) {expected} You wake.")
   })
+}
+
+fn expect_as_modeled(steps: [Step]) {
+  model = Model.of(steps)
+  unsaved = model.unsaved()
+  with_tool(() => {
+    shown = sitting(model.input, exit_code: Int(not unsaved.is_empty()))
+    expect shown.ends_with(unsaved.join(" ")) and shown.count("wasn't saved") == unsaved.size
+    expect sitting("journal").contains("help.) {model.journal()} You wake.")
+  })
+}
+
+test "each dream of a sitting ends up where I said, or is printed back" (steps: List<Step>)
+    with scenarios {
+  expect_as_modeled(steps.first_items(16))
 }
 
 test "a dream is dated when it's typed, in a window that was left open" with scenarios {
