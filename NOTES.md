@@ -6,7 +6,6 @@
 - **What counts as neglect?** We say not being dreamed. Visiting a landmark doesn't lift its mist.
 - **What if nothing has drifted together lately?** We say so on leaving, and don't make up a pair.
 - **Is "Yesterday I was a wolf" yesterday's dream?** We say that it's today's, since a day's name with no colon may be part of the dream. So are `yesterday - a wolf` and a day that we don't know, such as `Christmas Eve:`. Nor can we notice a slip that makes another real date, such as 2026 or 0027 for 2027. The date is shown when the dream is saved, and the only way to correct it is to delete the entry and type it again. We could ask for the date of every dream.
-- **May a dream have paragraphs?** We say no: a blank line ends it. So when older dreams are pasted in, a second paragraph, or one under a date and a blank line, is saved as a dream of today's, and can raise a false landmark. A date could last until the next one, but then last night's dream would need `today:` after an older one.
 - **Should closing the window keep a half-typed dream?** We say no. Nothing is saved until the dream ends, so Ctrl-C or a failed save loses it.
 - **How well must words be matched?** We go by spelling and short lists. "Heroes", "wives" and "brownies" don't match their singulars, "he leaves" matches "a leaf", and a well, or a friend called May or Will, is never a landmark. A dictionary would mend the plurals, and a list of the writer's own could mend the rest.
 - **Will anyone pipe in years of dreams?** Each dream is saved, and the town rebuilt, before the next is read. So a year takes about 2 seconds and four years about 30, and the time grows with the square. An import command could save once.
@@ -18,6 +17,7 @@
 4. A dream that I was told is saved is never lost, even after a crash or with two windows open.
 5. A word is a landmark exactly when it has come up in two or more of my dreams, unless it's a common word such as "the".
 6. The question that I get on leaving is about two places that really have drifted together lately.
+7. A dream with no date that follows another is never saved until I say where it belongs.
 
 ## Other rules
 - Words are matched by the rules of English. Case, possessives and most plurals don't matter, but tenses do. Numbers, single letters, the titles Mr, Mrs, Ms, Dr and St, and the words in src/common_words.txt are never landmarks.
@@ -30,11 +30,11 @@
 - Before takeoff, a line of three or more words that isn't a command begins a dream. So does a line of one or two words that ends in `.`, `!`, `?` or `…`, unless it's a command but for those marks. That exception covers `Swim.`, `Look out!` and a landmark's name.
 - A dream ends at a blank line, at the end of the input, at a line that's just `swim`, `wake` or `quit`, or at one that begins with a date, even a mistyped one. Blank lines are skipped between a date that's alone on its line, even a mistyped one, and the dream's first words. A line that's just `cancel` drops it.
 - A morning may have several entries, and each is its own dream.
-- A dream whose date is mistyped or in the future is held until I say `keep` with a date, or `cancel`. A mistyped date stays in its text. An answer is for the oldest held dream, and one that can't be carried out leaves it held.
+- A dream whose date is mistyped or in the future is held until I say `keep` with a date, or `cancel`. So is one with no date, once a dream has been saved or held in the sitting. A mistyped date stays in its text. An answer is for the oldest held dream, and one that can't be carried out leaves it held.
 - `keep` is only an answer if all that follows it looks like a date, and has no end mark. So "Keep running." begins a dream.
 - Dreams that are still held when I leave are printed in full, after the question, and the exit code is 1.
 - A date is mistyped if the dream begins with something like one, but not with `today:`, `yesterday:` or a real date such as `2027-01-03:`. That covers `2027-01-O3:`, `3 January 2027:`, `Monday:`, `a week ago:`, `yesterdy:`, and a date with no colon. Such words can still begin a dream, after `today:`.
-- A line that isn't UTF-8 is left out, and the program says so. If it began with a date, the rest of its dream keeps that date.
+- A line that isn't UTF-8 is left out, and the program says so. If it began with a date, the rest of its dream keeps that date, and a later dream with no date is held.
 - Deleting asks first, and an entry's number is never used again. An entry that has changed on disk since it was shown is kept. A dated line in place of the answer keeps the entry, and begins a dream.
 - The end of the input counts as leaving.
 - If the journal can't be read or saved, the program says why and exits with 1. It never overwrites a damaged journal.

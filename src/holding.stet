@@ -9,20 +9,28 @@ pub type Heading = dated(Date) | mistyped | undated
 // A dream that has been typed, and isn't in the journal.
 pub data Draft { heading: Heading, text: Text }
 
-pub type Holding { pub readonly drafts: Deque<Draft> = Deque() }  // Oldest first.
+pub type Holding {
+  pub readonly drafts: Deque<Draft> = Deque(),  // Oldest first.
+  pub readonly has_dreamed: Bool = false,  // Whether a dream with no date would follow another.
+}
 
 pub fn Holding.new() -> Holding { Holding {} }
 
 // The morning that a dream is saved under without asking. Returns none if it has to be held.
-pub fn morning(heading: Heading, today: Date) -> Date? {
+pub fn Holding.morning(self, heading: Heading, today: Date) -> Date? {
   match heading {
     :dated(date) => if date.is_after(today) { none } else { date }
     :mistyped => none
-    :undated => today
+    :undated => if @has_dreamed { none } else { today }
   }
 }
 
-pub fn Holding.hold(edit self, take draft: Draft) { @drafts.push_back(draft) }
+pub fn Holding.note_dream(edit self) { @has_dreamed = true }
+
+pub fn Holding.hold(edit self, take draft: Draft) {
+  @drafts.push_back(draft)
+  @has_dreamed = true
+}
 
 // The oldest dream has been saved or dropped.
 pub fn Holding.release(edit self) {
@@ -50,7 +58,7 @@ pub fn Holding.notice(self, today: Date) -> List<Text> {
   reason = match newest.heading {
     :dated(date) => "{prose.date(date)} hasn't come yet."
     :mistyped => "That isn't a date like {today}, followed by a colon."
-    :undated => "It has no date."
+    :undated => "It has no date, and may be part of the dream before it."
   }
 
   if @drafts.size == 1 { return prose.wrap("{reason} This dream isn't saved yet.") }

@@ -229,6 +229,14 @@ test "a blank line ends a dream whose only line wasn't UTF-8" with scenarios {
   })
 }
 
+test "a paragraph is held even if the dream above it wasn't UTF-8" with scenarios {
+  with_tool(() => {
+    input = concat(["{each("2027-01-03", "3/1")}: Mum", [0x92], "s cafe.\n\nA wolf came in."])
+    expect run_command(arguments, input: input).exit_code == 1
+    expect read_file("j/journal.json") is none
+  })
+}
+
 test "a dream that's typed in place of yes or no is kept whole" with scenarios {
   with_tool(() => {
     expect sitting("today: A heron.\n\ndelete 1\n2027-01-03: A wolf.\nIt wore my coat.")

@@ -89,8 +89,8 @@ fn Session.answer(edit self, line: Line) -> Next {
     :move(move) => print(@swimmer.make(move, @view))
     :leave => return :leave
     :answer(answer) => @settle(answer)
-    :dated_dream(date, _) if line.is_garbled => @write_dream(:dated(date), "")
-    :misdated_dream(_) if line.is_garbled => @write_dream(:mistyped, "")
+    :dated_dream(date, _) if line.is_garbled => @write_garbled_dream(:dated(date))
+    :misdated_dream(_) if line.is_garbled => @write_garbled_dream(:mistyped)
     :dated_dream(date, start) => @write_dream(:dated(date), start, is_date_alone: start.is_empty())
     :misdated_dream(start) => @write_dream(:mistyped, start, is_date_alone: dates.is_alone(start))
     :sentence(start) if @begins_dream(start) => @write_dream(:undated, start)
@@ -161,10 +161,11 @@ fn Session.greet(self) {
 
 fn Session.write_dream(edit self, heading: Heading, start: Str, is_date_alone: Bool = false) {
   say("(Go on, or end with a blank line. To drop this dream, type cancel.)")
-  match (@read_dream(start, is_date_alone), holding.morning(heading, @view.today)) {
+  match (@read_dream(start, is_date_alone), @held.morning(heading, @view.today)) {
     (none, _) => say("Nothing was written down.")
     (some(text), some(date)) => {
       @save(date, text)
+      @held.note_dream()
       @tell_news()
     }
     (some(text), none) => {
@@ -174,6 +175,12 @@ fn Session.write_dream(edit self, heading: Heading, start: Str, is_date_alone: B
   }
 
   @ask_for_an_answer()
+}
+
+// Even if none of this dream is left, its next paragraph mustn't be filed under today.
+fn Session.write_garbled_dream(edit self, heading: Heading) {
+  @held.note_dream()
+  @write_dream(heading, "")
 }
 
 fn Session.save(self, date: Date, text: Str) {
