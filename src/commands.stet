@@ -22,7 +22,7 @@ pub type Command =
   | unknown(Text)
 
 // What's to become of the oldest held dream. The date is none if it was mistyped.
-pub type Answer = keep(Date?) | cancel
+pub type Answer = keep(Date?) | append | cancel
 
 pub fn parse(line: Str, today: Date) -> Command {
   text = unicode.trim(line)
@@ -58,6 +58,7 @@ fn parse_answer(text: Str, today: Date) -> Answer? {
   lower = unicode.lower(text)
   typed = unicode.words(lower)
   match typed {
+    ["append"] => :append
     ["cancel"] => :cancel
     ["keep", word] if dates.parse(word, today) is some(date) => :keep(date)
     ["keep", ..] if dates.looks_like_one(typed[1..].join(" ")) => :keep(none)

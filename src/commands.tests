@@ -37,6 +37,7 @@ test "a command with an end mark is neither a command nor a sentence" {
     "read 3",
     "delete 3",
     "Cancel",
+    "append",
     "keep today",
   )
   line = "{command}{each(".", "!", "?", "…", "...")}"

@@ -1,6 +1,7 @@
 // The dreams of one sitting that are waiting to be told which morning they belong to.
 import time { Date }
 import unicode
+import ./journal { Entry }
 import ./prose
 
 // What a dream began with.
@@ -9,9 +10,16 @@ pub type Heading = dated(Date) | mistyped | undated
 // A dream that has been typed, and isn't in the journal.
 pub data Draft { heading: Heading, text: Text }
 
+// What has become of a dream. The entry is as this sitting last saved it.
+pub type Fate = held | dropped | saved(Entry)
+
+// `previous` is for the dream that was typed just before this one, if there was one.
+pub data Held { draft: Draft, previous: Fate? }
+
 pub type Holding {
-  pub readonly drafts: Deque<Draft> = Deque(),  // Oldest first.
-  pub readonly has_dreamed: Bool = false,  // Whether a dream with no date would follow another.
+  pub readonly queue: Deque<Held> = Deque(),  // Oldest first.
+  pub readonly latest: Fate? = none,          // For the dream that was typed last.
+  pub readonly has_dreamed: Bool = false,     // Whether a dream with no date would follow another.
 }
 
 pub fn Holding.new() -> Holding { Holding {} }
@@ -25,43 +33,58 @@ pub fn Holding.morning(self, heading: Heading, today: Date) -> Date? {
   }
 }
 
-pub fn Holding.note_dream(edit self) { @has_dreamed = true }
-
-pub fn Holding.hold(edit self, take draft: Draft) {
-  @drafts.push_back(draft)
+pub fn Holding.note_saved(edit self, entry: Entry) {
+  @latest = :saved(entry)
   @has_dreamed = true
 }
 
-// The oldest dream has been saved or dropped.
-pub fn Holding.release(edit self) {
-  require not @drafts.is_empty()
+// A dream that's canceled as it's typed doesn't make the next one wait.
+pub fn Holding.note_canceled(edit self) { @latest = :dropped }
 
-  @drafts.pop_front()
+// Even if none of such a dream is left, its next paragraph mustn't be filed under today.
+pub fn Holding.note_garbled(edit self) { @has_dreamed = true }
+
+pub fn Holding.hold(edit self, take draft: Draft) {
+  @queue.push_back(Held { draft, previous: @latest })
+  @latest = :held
+  @has_dreamed = true
+}
+
+// Lets go of the oldest dream, and passes its fate on to the one that was typed next.
+pub fn Holding.release(edit self, fate: Fate) {
+  require not @queue.is_empty() and fate is not :held
+
+  @queue.pop_front()
+  if edit @queue.first() is some(next) {
+    if next.previous is some(:held) { next.previous = fate }
+  } else if @latest is some(:held) {
+    @latest = fate
+  }
 }
 
 pub fn Holding.prompt(self, today: Date) -> List<Text> {
-  oldest = @drafts.first() else return []
-  which = if @drafts.size == 1 {
+  oldest = @queue.first()?.draft else return []
+  which = if @queue.size == 1 {
     "The held dream begins:"
   } else {
-    "{@drafts.size} dreams are held. Your answer is for the oldest, which begins:"
+    "{@queue.size} dreams are held. Your answer is for the oldest, which begins:"
   }
 
   answers = "Which morning is it from? Type keep today, keep yesterday or keep with a date, as in "
-    + "keep {today}. Or type cancel to drop it."
+    + "keep {today}. Or type append to add it to the dream before it, or cancel to drop it."
   prose.wrap(which) + [oldest.beginning()] + prose.wrap(answers)
 }
 
 // Says why a dream has just been held. The prompt that follows only shows it if it's the oldest.
 pub fn Holding.notice(self, today: Date) -> List<Text> {
-  newest = @drafts.last() else return []
+  newest = @queue.last()?.draft else return []
   reason = match newest.heading {
     :dated(date) => "{prose.date(date)} hasn't come yet."
     :mistyped => "That isn't a date like {today}, followed by a colon."
     :undated => "It has no date, and may be part of the dream before it."
   }
 
-  if @drafts.size == 1 { return prose.wrap("{reason} This dream isn't saved yet.") }
+  if @queue.size == 1 { return prose.wrap("{reason} This dream isn't saved yet.") }
   prose.wrap("{reason} This dream isn't saved yet, and waits its turn:") + [newest.beginning(), ""]
 }
 

@@ -36,6 +36,14 @@ pub fn Journal.remove(edit self, shown: Entry) -> Bool {
   true
 }
 
+// Adds a paragraph to an entry, and returns the longer one. Returns none if there's no such entry,
+// which as in `remove` goes by more than its number.
+pub fn Journal.append(edit self, saved: Entry, paragraph: Str) -> Entry? {
+  at = try @entries.find(saved)
+  @entries[at].text = saved.text + "\n\n" + paragraph
+  @entries[at]
+}
+
 pub fn Journal.find(self, number: Int) -> Entry? {
   @entries.first_where(entry => entry.number == number)
 }

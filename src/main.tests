@@ -118,12 +118,87 @@ test "a held dream that's kept for today is its own entry" with scenarios {
   })
 }
 
+test "a paragraph that's appended is part of one dream" with scenarios {
+  with_tool(() => {
+    expect sitting("{wolf_dream}append\ntown")
+      .contains("Added to entry 1, 3 January 2027. There's only open water")
+    expect sitting("journal\ntown").contains(
+      "help.) Entry 1, 3 January 2027 | A wolf stood at the gate. | | Then the wolf ate my coat. "
+        + "There's only open water"
+    )
+  })
+}
+
+test "a line that only looked dated can be put back, and the town's news is told" with scenarios {
+  with_tool(() => {
+    _ = sitting("yesterday: A fish.")
+    expect sitting(
+      "I was in the old house.\nMay 1984 was on the calendar.\nMy mother was cooking fish.\n\nAPPEND"
+    ).contains("Added to entry 2, 6 January 2027. Fish rises from the water.")
+    expect sitting("journal").contains(
+      "Entry 2, 6 January 2027 | I was in the old house. | | May 1984 was on the calendar. "
+        + "| My mother was cooking fish. You wake."
+    )
+  })
+}
+
+const fox_dream = "2027-01-02: A fox sat down.\n\nIt had my keys.\n\n"
+
+test "held paragraphs wait for their answers while the paste goes on" with scenarios {
+  with_tool(() => {
+    paste = "{fox_dream}It ran off with them.\n\n2027-01-04: A whale sang.\n\n"
+    rest = if each(true, false) {
+      _ = sitting("{paste}append\nappend")
+      "| | It had my keys. | | It ran off with them. "
+    } else {
+      expect sitting(paste, exit_code: 1).ends_with(
+        "This dream wasn't saved: | It had my keys. This dream wasn't saved: | It ran off with them."
+      )
+      ""
+    }
+
+    expect sitting("journal").contains(
+      "Entry 1, 2 January 2027 | A fox sat down. {rest}Entry 2, 4 January 2027 | A whale sang. You"
+    )
+  })
+}
+
+test "nothing is appended to an entry that's deleted" with scenarios {
+  with_tool(() => {
+    shown = sitting("{fox_dream}delete 1\nyes\nappend\njournal\ncancel\nappend")
+    expect shown.contains("Entry 1 has been deleted, so this dream is still held.")
+    expect shown.contains("The journal is empty. That dream is dropped. No dream is held")
+  })
+}
+
+test "append finds its own entry, whatever happens to the journal meanwhile" with scenarios {
+  with_tool(() => {
+    window = start_command(arguments)
+    window.type_text(fox_dream)
+    expect becomes_true(1s, () => window.stdout().contains("Which morning"))
+    is_replaced = each(false, true)
+    if is_replaced {
+      write_file(
+        "j/journal.json",
+        `{"entries": [{"number": 1, "date": "2027-01-02", "text": "A wolf."}], "next_number": 2}`,
+      )
+    }
+
+    _ = sitting("today: A stork.")
+    window.type_text("append\nwake\n")
+    expect window.wait_for_exit(1m) == Int(is_replaced)
+    first = if is_replaced { "A wolf." } else { "A fox sat down. | | It had my keys." }
+    expect sitting("journal")
+      .contains("2027 | {first} Entry 2, 6 January 2027 | A stork. You wake.")
+  })
+}
+
 test "a dream stays held until an answer can be carried out" with scenarios {
   with_tool(() => {
     shown = sitting(
-      "2028-01-03: A heron sat on the roof.\n\nkeep 2028-01-03\nkeep 2027-02-30\nkeep 2027-01-03"
+      "2028-01-03: A heron sat on the roof.\n\nkeep 2028-01-03\nkeep 2027-02-30\nappend\nkeep 2027-01-03"
     )
-    expect shown.count("still held. The held dream begins: | A heron sat on the roof.") == 2
+    expect shown.count("still held. The held dream begins: | A heron sat on the roof.") == 3
     expect sitting("journal")
       .contains("help.) Entry 1, 3 January 2027 | A heron sat on the roof. You wake.")
   })
@@ -332,6 +407,24 @@ test "each dream of a sitting ends up where I said, or is printed back" (steps: 
   expect_as_modeled(steps.first_items(16))
 }
 
+// Drawn sittings seldom have a long chain of held dreams.
+test "append follows the dream before, whatever became of that one" with scenarios {
+  typed: List<Step> = [
+    :dated(3),
+    :undated,
+    each(:undated, :dated(2), :canceled_while_typing),
+    :undated,
+  ]
+  expect_as_modeled(
+    typed + [
+      each(:keep(1), :append, :cancel),
+      each(:delete_newest, :undated, :append),
+      :append,
+      :append,
+    ]
+  )
+}
+
 test "a dream is dated when it's typed, in a window that was left open" with scenarios {
   with_tool(() => {
     window = start_command("--journal j")
@@ -448,6 +541,30 @@ test "a crash while saving leaves the old journal or the new one" with scenarios
   with_tool(() => {
     _ = sitting("today: A heron.")
     check_all_or_nothing(arguments, input: "today: A stork.")
+  })
+}
+
+test "two windows that append at once each add to their own entry" with scenarios {
+  with_tool(() => {
+    windows = [start_command(arguments), start_command(arguments)]
+    windows[0].type_text("{fox_dream}append\nwake\n")
+    windows[1].type_text("{wolf_dream}append\nwake\n")
+    for window in windows { expect window.wait_for_exit(1m) == 0 }
+    shown = sitting("journal")
+    expect shown.contains("2 January 2027 | A fox sat down. | | It had my keys. Entry")
+    expect shown.contains(
+      "3 January 2027 | A wolf stood at the gate. | | Then the wolf ate my coat."
+    )
+  })
+}
+
+test "a crash while appending keeps the old words, and the new if they were added" with scenarios {
+  with_tool(() => {
+    shown = simulate(() => run_command(arguments, input: "{fox_dream}append")).stdout
+    power_loss()
+    kept = sitting("journal")
+    if shown.contains("Saved as entry 1") { expect kept.contains("| A fox sat down.") }
+    if shown.contains("Added to entry 1") { expect kept.contains("down. | | It had my keys.") }
   })
 }
 

@@ -6,7 +6,7 @@ import unicode
 import zone
 import ./commands { Answer }
 import ./dates
-import ./holding { Draft, Heading, Holding }
+import ./holding { Draft, Heading, Held, Holding }
 import ./journal { Entry, Journal }
 import ./narration
 import ./news
@@ -73,8 +73,8 @@ pub fn run(folder: Path, fixed_date: Date?) -> Ending {
 
   session.refresh()
   print(prose.paragraphs(["You wake."] + narration.parting_question(session.view)))
-  for draft in session.held.drafts { print(draft.printed_back()) }
-  if session.held.drafts.is_empty() { :all_saved } else { :some_unsaved }
+  for held in session.held.queue { print(held.draft.printed_back()) }
+  if session.held.queue.is_empty() { :all_saved } else { :some_unsaved }
 }
 
 type Next = stay | leave
@@ -164,8 +164,7 @@ fn Session.write_dream(edit self, heading: Heading, start: Str, is_date_alone: B
   match (@read_dream(start, is_date_alone), @held.morning(heading, @view.today)) {
     (none, _) => say("Nothing was written down.")
     (some(text), some(date)) => {
-      @save(date, text)
-      @held.note_dream()
+      @held.note_saved(@save(date, text))
       @tell_news()
     }
     (some(text), none) => {
@@ -177,38 +176,64 @@ fn Session.write_dream(edit self, heading: Heading, start: Str, is_date_alone: B
   @ask_for_an_answer()
 }
 
-// Even if none of this dream is left, its next paragraph mustn't be filed under today.
 fn Session.write_garbled_dream(edit self, heading: Heading) {
-  @held.note_dream()
+  @held.note_garbled()
   @write_dream(heading, "")
 }
 
-fn Session.save(self, date: Date, text: Str) {
+fn Session.save(self, date: Date, text: Str) -> Entry {
   entry = storage.change(@folder, (edit journal) => journal.add(date, text))
   say("Saved as entry {entry.number}, {prose.date(entry.date)}.")
+  entry
 }
 
 fn Session.ask_for_an_answer(self) { print(@held.prompt(@view.today)) }
 
 fn Session.settle(edit self, answer: Answer) {
-  oldest = @held.drafts.first() else return say("No dream is held, so there's nothing to answer.")
+  oldest = @held.queue.first() else return say("No dream is held, so there's nothing to answer.")
   match answer {
-    :keep(none) => say("That isn't a date like {@view.today}, so the dream is still held.")
+    :keep(none) => say_still_held("That isn't a date like {@view.today}")
     :keep(some(date)) if date.is_after(@view.today) =>
-      say("{prose.date(date)} hasn't come yet, so the dream is still held.")
+      say_still_held("{prose.date(date)} hasn't come yet")
     :keep(some(date)) => {
-      @save(date, oldest.text)
-      @held.release()
+      @held.release(:saved(@save(date, oldest.draft.text)))
+      @tell_news()
+    }
+    :append => if @append(oldest) is some(entry) {
+      @held.release(:saved(entry))
       @tell_news()
     }
     :cancel => {
-      @held.release()
+      @held.release(:dropped)
       say("That dream is dropped.")
     }
   }
 
   @ask_for_an_answer()
 }
+
+// If the dream can't be appended, this says why and returns none.
+fn Session.append(self, oldest: Held) -> Entry? {
+  match oldest.previous {
+    none => say_still_held("No dream was typed before it in this sitting")
+    some(:dropped) => say_still_held("The dream before it was dropped")
+    some(:held) => panic("older dreams are answered first")
+    some(:saved(entry)) => {
+      longer = storage.change(@folder, (edit journal) => journal.append(entry, oldest.draft.text))
+      if longer is not none {
+        say("Added to entry {entry.number}, {prose.date(entry.date)}.")
+        return longer
+      }
+
+      outcome = if @journal.find(entry.number) is none { "been deleted" } else { "changed on disk" }
+      say_still_held("Entry {entry.number} has {outcome}")
+    }
+  }
+
+  none
+}
+
+fn say_still_held(reason: Str) { say("{reason}, so this dream is still held.") }
 
 // Returns none if the dream is empty or canceled.
 fn Session.read_dream(edit self, start: Str, is_date_alone: Bool) -> Text? {
@@ -218,7 +243,10 @@ fn Session.read_dream(edit self, start: Str, is_date_alone: Bool) -> Text? {
     text = unicode.trim(line.text)
     if text.is_empty() and awaits_words { continue }
     if text.is_empty() { break }
-    if text.equals_no_case_ascii("cancel") { return none }
+    if text.equals_no_case_ascii("cancel") {
+      @held.note_canceled()
+      return none
+    }
 
     // The blank line is easy to forget, and these are what would be typed after it.
     if text.lower_ascii() is "swim" | "wake" | "quit" or dates.looks_dated(text) {

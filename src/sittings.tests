@@ -12,6 +12,7 @@ pub type Step =
   | keep(Age)
   | keep_future
   | keep_mistyped
+  | append
   | cancel
   | delete_newest
 
@@ -40,6 +41,7 @@ fn Model.make(edit self, step: Step) {
     :keep(age) => @keep("{samples.days_ago(age)}", age)
     :keep_future => @input.add("keep 2027-01-07\n")
     :keep_mistyped => @input.add("keep 2027-02-30\n")
+    :append => @append()
     :cancel => {
       @input.add("cancel\n")
       if @oldest_held() is some(at) { @dreams[at].fate = :dropped }
@@ -70,6 +72,15 @@ fn Model.keep(edit self, date: Str, age: Age) {
   @input.add("keep {date}\n")
   at = @oldest_held() else return
   @dreams[at].fate = @save(age, @dreams[at].text)
+}
+
+fn Model.append(edit self) {
+  @input.add("append\n")
+  at = @oldest_held() else return
+  some(:in_entry(page)) = @dreams.get(at - 1)?.fate else return
+  if @pages[page].is_deleted { return }
+  @pages[page].text.add(" | | {@dreams[at].text}")
+  @dreams[at].fate = :in_entry(page)
 }
 
 fn Model.oldest_held(self) -> Size? { @dreams.find_where(dream => dream.fate is :held) }
