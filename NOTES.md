@@ -29,10 +29,10 @@
 - A quotation that stops in the middle of a clause has … there, even at the end of a line. A title's full stop doesn't end a sentence, even in "down Baker St. Then". A number is quoted with its sign, as in -5, $5 or 50%. Runs of spaces are shown as one, and control characters as �, but the file keeps them.
 - The map draws only the streets between landmarks that are next to each other.
 - Before takeoff, a line of three or more words that isn't a command begins a dream. So does a line of one or two words that ends in `.`, `!`, `?` or `…`, unless it's a command but for those marks. That exception covers `Swim.`, `Look out!` and a landmark's name.
-- A dream ends at a blank line, at the end of the input, at a line that's just `swim`, `wake` or `quit`, or at one that begins with a date, even a mistyped one. Blank lines are skipped between a date that's alone on its line, even a mistyped one, and the dream's first words. A line that's just `cancel` drops it.
+- A dream ends at a blank line, at the end of the input, at a line that's just `swim`, `wake` or `quit`, or at one that begins with a date, even a mistyped one. Blank lines are skipped between a date that's alone on its line, even a mistyped one, and the dream's first words. An answer in place of those words is still an answer. A line that's just `cancel` drops it.
 - A morning may have several entries, and each is its own dream.
 - A dream whose date is mistyped or in the future is held until I say `keep` with a date, `append` or `cancel`. So is one with no date, once a dream has been saved or held in the sitting. A mistyped date stays in its text. An answer is for the oldest held dream, and one that can't be carried out leaves it held.
-- `append` is refused if the dream before was canceled while I typed it, or if its entry has changed on disk since this sitting saved it. It never reaches back to an earlier sitting.
+- `append` is refused if the dream before was canceled while I typed it or had no words, or if its entry has changed on disk since this sitting saved it. It never reaches back to an earlier sitting.
 - `keep` is only an answer if all that follows it looks like a date, and has no end mark. So "Keep running." begins a dream.
 - Dreams that are still held when I leave are printed in full, after the question, and the exit code is 1.
 - A date is mistyped if the dream begins with something like one, but not with `today:`, `yesterday:` or a real date such as `2027-01-03:`. That covers `2027-01-O3:`, `3 January 2027:`, `Monday:`, `a week ago:`, `yesterdy:`, and a date with no colon. Such words can still begin a dream, after `today:`.

@@ -38,8 +38,8 @@ pub fn Holding.note_saved(edit self, entry: Entry) {
   @has_dreamed = true
 }
 
-// A dream that's canceled as it's typed doesn't make the next one wait.
-pub fn Holding.note_canceled(edit self) { @latest = :dropped }
+// A dream that's empty, or canceled as it's typed, doesn't make the next one wait.
+pub fn Holding.note_dropped(edit self) { @latest = :dropped }
 
 // Even if none of such a dream is left, its next paragraph mustn't be filed under today.
 pub fn Holding.note_garbled(edit self) { @has_dreamed = true }

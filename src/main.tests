@@ -163,6 +163,20 @@ test "held paragraphs wait for their answers while the paste goes on" with scena
   })
 }
 
+test "an answer isn't taken for the first words after a date" with scenarios {
+  with_tool(() => {
+    expect sitting("The calendar said\nMay 1984.\n\nappend\njournal")
+      .contains("Entry 1, 6 January 2027 | The calendar said | | May 1984. You wake.")
+  })
+}
+
+test "append doesn't reach past a date that got no words" with scenarios {
+  with_tool(() => {
+    expect sitting("2027-01-02: A fox.\n\n2027-01-03:\nMay 1984 was back.\n\nappend", exit_code: 1)
+      .contains("The dream before it was dropped or empty, so this dream is still held.")
+  })
+}
+
 test "nothing is appended to an entry that's deleted" with scenarios {
   with_tool(() => {
     shown = sitting("{fox_dream}delete 1\nyes\nappend\njournal\ncancel\nappend")

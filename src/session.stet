@@ -162,7 +162,10 @@ fn Session.greet(self) {
 fn Session.write_dream(edit self, heading: Heading, start: Str, is_date_alone: Bool = false) {
   say("(Go on, or end with a blank line. To drop this dream, type cancel.)")
   match (@read_dream(start, is_date_alone), @held.morning(heading, @view.today)) {
-    (none, _) => say("Nothing was written down.")
+    (none, _) => {
+      @held.note_dropped()
+      say("Nothing was written down.")
+    }
     (some(text), some(date)) => {
       @held.note_saved(@save(date, text))
       @tell_news()
@@ -216,7 +219,7 @@ fn Session.settle(edit self, answer: Answer) {
 fn Session.append(self, oldest: Held) -> Entry? {
   match oldest.previous {
     none => say_still_held("No dream was typed before it in this sitting")
-    some(:dropped) => say_still_held("The dream before it was dropped")
+    some(:dropped) => say_still_held("The dream before it was dropped or empty")
     some(:held) => panic("older dreams are answered first")
     some(:saved(entry)) => {
       longer = storage.change(@folder, (edit journal) => journal.append(entry, oldest.draft.text))
@@ -243,13 +246,13 @@ fn Session.read_dream(edit self, start: Str, is_date_alone: Bool) -> Text? {
     text = unicode.trim(line.text)
     if text.is_empty() and awaits_words { continue }
     if text.is_empty() { break }
-    if text.equals_no_case_ascii("cancel") {
-      @held.note_canceled()
-      return none
-    }
+    if text.equals_no_case_ascii("cancel") { return none }
 
     // The blank line is easy to forget, and these are what would be typed after it.
-    if text.lower_ascii() is "swim" | "wake" | "quit" or dates.looks_dated(text) {
+    is_next = text.lower_ascii() is "swim" | "wake" | "quit" or dates.looks_dated(text)
+
+    // What passed for a date may have been all of the dream, as "May 1984." can be.
+    if is_next or (awaits_words and commands.parse(text, @view.today) is :answer(_)) {
       @unread_line = line
       break
     }
