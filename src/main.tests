@@ -610,6 +610,26 @@ test "a journal that can't be saved is reported, and nothing is said to be done"
   })
 }
 
+test "a dream that can't be saved is printed back, with those that are held" with scenarios {
+  with_tool(() => {
+    set_disk_fault(:full)
+    outcome = run_command(arguments, input: "3/1: A fox.\n\nyesterday: A stork.\ntoday: A wolf.")
+    expect outcome.exit_code == 1 and outcome.stderr.starts_with("dreamtown: ")
+    expect unwrapped(outcome.stdout).ends_with(
+      "This dream wasn't saved: | 3/1: A fox. "
+        + "This dream, dated 5 January 2027, wasn't saved: | A stork. "
+        + "This dream, dated 6 January 2027, wasn't saved: | A wolf."
+    )
+  })
+}
+
+test "a line that isn't UTF-8 is printed back" with scenarios {
+  with_tool(() => {
+    input = concat([each("", "today: ", "3/1: "), "Mum", [0x92], "s cafe was shut."])
+    expect run_command(arguments, input: input).stdout.contains("Mum\u{fffd}s cafe was shut.")
+  })
+}
+
 test "a dream that's said to be saved outlasts a crash or a power cut" with scenarios {
   with_tool(() => {
     shown =
