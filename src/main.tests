@@ -623,6 +623,30 @@ test "a dream that can't be saved is printed back, with those that are held" wit
   })
 }
 
+test "whenever the journal fails, each dream that isn't in it is printed back" (
+  steps: List<Step>,
+  is_damaged: Bool,
+) with scenarios {
+  model = Model.of(steps.first_items(6) + [:mistyped])
+  last_line = each("keep today", "today: A stork.", "A stork flew by.", "delete 1\nyes", "wake")
+  with_tool(() => {
+    window = start_command(arguments)
+    window.type_text(model.input)
+    _ = tasks.sleep(1m)
+    if is_damaged {
+      write_file("j/journal.json", "[")
+    } else {
+      set_disk_fault(:full, optional: true)
+    }
+
+    window.type_text("{last_line}\n\nwake\n")
+    expect window.wait_for_exit(1m) == 1
+    shown = unwrapped(window.stdout())
+    expect shown.contains(model.unsaved().join(" "))
+    expect shown.contains("wasn't saved: | A stork") == last_line.contains("stork")
+  })
+}
+
 test "a line that isn't UTF-8 is printed back" with scenarios {
   with_tool(() => {
     input = concat([each("", "today: ", "3/1: "), "Mum", [0x92], "s cafe was shut."])
