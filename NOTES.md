@@ -18,7 +18,8 @@
 5. A word is a landmark exactly when it has come up in two or more of my dreams, unless it's a common word such as "the".
 6. The question that I get on leaving is about two places that really have drifted together lately.
 7. A dream with no date that follows another is never saved until I say where it belongs.
-8. Appending keeps all of the entry's old words and its date, and touches no other entry.
+8. By the time I leave, each dream that I began has been saved, dropped by me, or printed back as not saved.
+9. Appending keeps all of the entry's old words and its date, and touches no other entry.
 
 ## Other rules
 - Words are matched by the rules of English. Case, possessives and most plurals don't matter, but tenses do. Numbers, single letters, the titles Mr, Mrs, Ms, Dr and St, and the words in src/common_words.txt are never landmarks.
@@ -36,7 +37,7 @@
 - `keep` is only an answer if all that follows it looks like a date, and has no end mark. So "Keep running." begins a dream.
 - Dreams that are still held when I leave are printed in full, after the question, and the exit code is 1.
 - A date is mistyped if the dream begins with something like one, but not with `today:`, `yesterday:` or a real date such as `2027-01-03:`. That covers `2027-01-O3:`, `3 January 2027:`, `Monday:`, `a week ago:`, `yesterdy:`, and a date with no colon. Such words can still begin a dream, after `today:`.
-- A line that isn't UTF-8 is left out, and the program says so. If it began with a date, the rest of its dream keeps that date, and a later dream with no date is held.
+- A line that isn't UTF-8 is left out, and the program says so and prints it back. If it began with a date, the rest of its dream keeps that date, and a later dream with no date is held.
 - Deleting asks first, and an entry's number is never used again. An entry that has changed on disk since it was shown is kept. A dated line in place of the answer keeps the entry, and begins a dream.
 - The end of the input counts as leaving.
-- If the journal can't be read or saved, the program says why and exits with 1. It never overwrites a damaged journal.
+- If the journal can't be read or saved, the program prints back each dream that it has read and not saved, says why and exits with 1. It reads no more input. It never overwrites a damaged journal.

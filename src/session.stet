@@ -65,16 +65,43 @@ pub fn run(folder: Path, fixed_date: Date?) -> Ending {
     held: Holding.new(),
   }
 
-  session.greet()
-  while session.read_line() is some(line) {
-    session.refresh()
-    if session.answer(line) is :leave { break }
+  session.converse() catch e {
+    session.print_unsaved()
+    fail e
   }
 
-  session.refresh()
-  print(prose.paragraphs(["You wake."] + narration.parting_question(session.view)))
-  for held in session.held.queue { print(held.draft.printed_back()) }
+  session.print_unsaved()
   if session.held.queue.is_empty() { :all_saved } else { :some_unsaved }
+}
+
+fn Session.converse(edit self) {
+  @greet()
+  while @read_line() is some(line) {
+    @refresh() catch e {
+      @unread_line = line
+      fail e
+    }
+
+    if @answer(line) is :leave { break }
+  }
+
+  @refresh()
+  print(prose.paragraphs(["You wake."] + narration.parting_question(@view)))
+}
+
+fn Session.print_unsaved(self) {
+  for held in @held.queue { print(held.draft.printed_back()) }
+
+  // If the journal has failed, another dream's first line may have been read already.
+  line = @unread_line else return
+  draft = match commands.parse(line.text, @view.today) {
+    :dated_dream(date, text) => Draft { heading: :dated(date), text }
+    :misdated_dream(text) => Draft { heading: :mistyped, text }
+    :sentence(text) => Draft { heading: :undated, text }
+    else => return
+  }
+
+  print(draft.printed_back())
 }
 
 type Next = stay | leave
@@ -126,8 +153,9 @@ fn Session.read_line(edit self) -> Line? {
   loop {
     bytes = try @input.read_line()
     if bytes.utf8() is some(text) { return Line { text } }
-    say("That line isn't UTF-8, so it was left out. Please type it again.")
+    say("That line isn't UTF-8, so it was left out. Please type it again:")
     garbled = bytes.utf8_lossy()
+    print(prose.wrap(garbled, indent: "  | "))
     if dates.looks_dated(garbled) { return Line { text: garbled, is_garbled: true } }
   }
 }
@@ -167,7 +195,12 @@ fn Session.write_dream(edit self, heading: Heading, start: Str, is_date_alone: B
       say("Nothing was written down.")
     }
     (some(text), some(date)) => {
-      @held.note_saved(@save(date, text))
+      entry = @save(date, text) catch e {
+        @held.hold(Draft { heading, text })  // It's printed back on the way out.
+        fail e
+      }
+
+      @held.note_saved(entry)
       @tell_news()
     }
     (some(text), none) => {
