@@ -21,6 +21,19 @@ pub type Holding {
   pub readonly latest: Fate? = none,          // For the dream that was typed last.
   pub readonly has_dreamed: Bool = false,     // Whether a dream with no date would follow another.
 }
+  // The oldest dream never waits on another.
+  claim if @queue.size > 0 { @queue[0].previous is not some(:held) }
+  claim if @latest is some(:held) { @queue.size > 0 }
+
+  // Once a dream is saved or held, the sitting never forgets it.
+  claim if @queue.size > 0 or @latest is some(:saved(_)) { @has_dreamed }
+  claim every method { @has_dreamed or not old @has_dreamed }
+
+  // Only `release` lets go of a dream.
+  claim every method except [release] {
+    @queue.size >= (old @queue).size
+      and every at in 0..(old @queue).size { @queue[at] == (old @queue)[at] }
+  }
 
 pub fn Holding.new() -> Holding { Holding {} }
 
@@ -45,6 +58,8 @@ pub fn Holding.note_dropped(edit self) { @latest = :dropped }
 pub fn Holding.note_garbled(edit self) { @has_dreamed = true }
 
 pub fn Holding.hold(edit self, take draft: Draft) {
+  claim @queue.size == (old @queue).size + 1 and @queue[@queue.size - 1].draft == draft
+
   @queue.push_back(Held { draft, previous: @latest })
   @latest = :held
   @has_dreamed = true
@@ -53,6 +68,8 @@ pub fn Holding.hold(edit self, take draft: Draft) {
 // Lets go of the oldest dream, and passes its fate on to the one that was typed next.
 pub fn Holding.release(edit self, fate: Fate) {
   require not @queue.is_empty() and fate is not :held
+  claim @queue.size == (old @queue).size - 1
+  claim every at in 0..@queue.size { @queue[at].draft == (old @queue)[at + 1].draft }
 
   @queue.pop_front()
   if edit @queue.first() is some(next) {

@@ -39,6 +39,18 @@ pub fn Journal.remove(edit self, shown: Entry) -> Bool {
 // Adds a paragraph to an entry, and returns the longer one. Returns none if there's no such entry,
 // which as in `remove` goes by more than its number.
 pub fn Journal.append(edit self, saved: Entry, paragraph: Str) -> Entry? {
+  claim (result is not none) == (old @entries).has(saved)
+  claim if result is some(longer) { longer.text == saved.text + "\n\n" + paragraph }
+
+  // No entry loses a word, its number or its date, and no other entry changes at all.
+  claim @entries.size == (old @entries).size and @next_number == old @next_number
+  claim every at, was in old @entries {
+    @entries[at].text.starts_with(was.text)
+      and @entries[at].number == was.number
+      and @entries[at].date == was.date
+      and if was == saved { result == @entries[at] } else { @entries[at] == was }
+  }
+
   at = try @entries.find(saved)
   @entries[at].text = saved.text + "\n\n" + paragraph
   @entries[at]

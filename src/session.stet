@@ -53,6 +53,12 @@ pub type Session {
 pub type Ending = all_saved | some_unsaved
 
 pub fn run(folder: Path, fixed_date: Date?) -> Ending {
+  // Words only reach the journal, or leave the queue, by way of the claims on these functions.
+  claim never uses Journal.add except [Session.save]
+  claim never uses Session.save except [Session.write_dream, Session.settle]
+  claim never uses Journal.append except [Session.settle]
+  claim never uses Holding.release except [Session.settle]
+
   journal = storage.load(folder)
   view = View.of(journal.entries, today(fixed_date))
   var session = Session {
@@ -188,6 +194,23 @@ fn Session.greet(self) {
 }
 
 fn Session.write_dream(edit self, heading: Heading, start: Str, is_date_alone: Bool = false) {
+  // Unasked, a dream is only saved under its own date, or under today if it follows no other.
+  claim before Session.save(_, date, _) {
+    not date.is_after(old @view.today) and match heading {
+      :dated(typed) => date == typed
+      :mistyped => false
+      :undated => date == old @view.today and not old @held.has_dreamed
+    }
+  }
+
+  claim if Session.save returned _ { @held.has_dreamed }
+
+  // Whatever fails, the words that were read are saved or held.
+  claim after Session.read_dream(_, _, _) returned some(words) {
+    (any Session.save(_, _, text) returned _ { text == words })
+      or any Holding.hold(_, draft) returned _ { draft.text == words }
+  }
+
   say("(Go on, or end with a blank line. To drop this dream, type cancel.)")
   match (@read_dream(start, is_date_alone), @held.morning(heading, @view.today)) {
     (none, _) => {
@@ -218,6 +241,8 @@ fn Session.write_garbled_dream(edit self, heading: Heading) {
 }
 
 fn Session.save(self, date: Date, text: Str) -> Entry {
+  claim if succeeds { storage.change returned _ }
+
   entry = storage.change(@folder, (edit journal) => journal.add(date, text))
   say("Saved as entry {entry.number}, {prose.date(entry.date)}.")
   entry
@@ -226,6 +251,20 @@ fn Session.save(self, date: Date, text: Str) -> Entry {
 fn Session.ask_for_an_answer(self) { print(@held.prompt(@view.today)) }
 
 fn Session.settle(edit self, answer: Answer) {
+  // The oldest dream goes just where the answer says, and never to a morning that hasn't come.
+  claim before Session.save(_, date, text) {
+    answer == :keep(date)
+      and not date.is_after(old @view.today)
+      and (old @held.queue).first()?.draft.text == text
+  }
+
+  claim before Session.append(_, held) { answer is :append and (old @held.queue).first() == held }
+
+  // It's held until it has been saved, unless I drop it.
+  claim before Holding.release(_, _) {
+    answer is :cancel or Session.save returned _ or Session.append returned some(_)
+  }
+
   oldest = @held.queue.first() else return say("No dream is held, so there's nothing to answer.")
   match answer {
     :keep(none) => say_still_held("That isn't a date like {@view.today}")
@@ -250,6 +289,8 @@ fn Session.settle(edit self, answer: Answer) {
 
 // If the dream can't be appended, this says why and returns none.
 fn Session.append(self, oldest: Held) -> Entry? {
+  claim if succeeds and result is not none { storage.change returned _ }
+
   match oldest.previous {
     none => say_still_held("No dream was typed before it in this sitting")
     some(:dropped) => say_still_held("The dream before it was dropped or empty")
