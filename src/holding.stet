@@ -101,13 +101,17 @@ pub fn Holding.notice(self, today: Date) -> List<Text> {
     :undated => "It has no date, and may be part of the dream before it."
   }
 
-  if @queue.size == 1 { return prose.wrap("{reason} This dream isn't saved yet.") }
-  prose.wrap("{reason} This dream isn't saved yet, and waits its turn:") + [newest.beginning(), ""]
+  if @queue.size == 1 { return prose.wrap("{reason}\nThis dream isn't saved yet.") }
+  prose.wrap("{reason}\nThis dream isn't saved yet, and waits its turn:") + [newest.beginning(), ""]
 }
 
+// More than a row can show. A long dream may be asked about many times, so it isn't all wrapped.
+const beginning_bytes = 1000
+
 fn Draft.beginning(self) -> Text {
-  rows = prose.wrap(unicode.words(@text).join(" "), indent: "  | ")
-  if rows.size > 1 { "{rows[0]}…" } else { rows.join("") }
+  start = @text.first_bytes(beginning_bytes)
+  rows = prose.wrap(unicode.words(start).join(" "), indent: "  | ")
+  if rows.size > 1 or start.size < @text.size { "{rows[0]}…" } else { rows[0] }
 }
 
 pub fn Draft.printed_back(self) -> List<Text> {

@@ -1,7 +1,8 @@
 #!/usr/bin/env python3
 """Runs every command of the built program, $PROGRAM, on thirty years of dreams and on huge entries.
 
-Each quotation that it prints is looked up in the entries of its date.
+Each quotation that it prints is looked up in the entries of its date. It also pastes in a dream of
+very many paragraphs, each of which has to be appended or printed back.
 """
 import collections, datetime, itertools, json, os, random, re, subprocess, time
 
@@ -41,6 +42,24 @@ def visit(name, dreams):
     assert "is deleted." in printed and "have drifted together." in " ".join(printed.split())
 
 
+def paste(paragraphs, appended):
+    lines = ["2027-01-03: " + "\n\n".join(paragraphs), "", *["append"] * appended]
+    started = time.monotonic()
+    ended = subprocess.run(
+        [os.environ["PROGRAM"], "--journal", "paste", "--today", str(TODAY)],
+        input="\n".join(lines), capture_output=True, text=True, timeout=120,
+    )
+    print(f"paste: {time.monotonic() - started:.1f} s")
+
+    with open("paste/journal.json") as file:
+        entries = json.load(file)["entries"]
+    text = "\n\n".join(paragraphs[:appended + 1])
+    assert entries == [{"number": 1, "date": "2027-01-03", "text": text}]
+    printed_back = ended.stdout.split("This dream wasn't saved:")[1:]
+    unwrapped = [" ".join(dream.replace("|", "").split()) for dream in printed_back]
+    assert unwrapped == paragraphs[appended + 1:] and ended.returncode == 1
+
+
 def days_ago(days):
     return TODAY - datetime.timedelta(days)
 
@@ -48,3 +67,4 @@ def days_ago(days):
 visit("decades", [(days_ago(n), " ".join(sentence() for _ in range(5))) for n in range(11000)])
 essay = " ".join(sentence() for _ in range(1000))
 visit("essays", [(days_ago(1), essay), (days_ago(0), essay)])
+paste([sentence(), essay, *(sentence() for _ in range(20000))], appended=100)
