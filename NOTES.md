@@ -1,14 +1,8 @@
 # Notes
 
 ## Open questions
-- **Which date is a dream's?** We use the morning on which it's written down, in local time, and not the evening before.
-- **What counts as recurring?** We say two different entries. A word that's repeated inside one entry isn't a landmark.
-- **What counts as neglect?** We say not being dreamed. Visiting a landmark doesn't lift its mist.
-- **What if nothing has drifted together lately?** We say so on leaving, and don't make up a pair.
-- **Is "Yesterday I was a wolf" yesterday's dream?** We say that it's today's, since a day's name with no colon may be part of the dream. So are `yesterday - a wolf` and a day that we don't know, such as `Christmas Eve:`. Nor can we notice a slip that makes another real date, such as 2026 or 0027 for 2027. The date is shown when the dream is saved, and the only way to correct it is to delete the entry and type it again. We could ask for the date of every dream.
-- **Should closing the window keep a half-typed dream?** We say no. Nothing is saved until the dream ends, so Ctrl-C or a failed save loses it.
-- **How well must words be matched?** We go by spelling and short lists. "Heroes", "wives" and "brownies" don't match their singulars, "he leaves" matches "a leaf", and a well, or a friend called May or Will, is never a landmark. A dictionary would mend the plurals, and a list of the writer's own could mend the rest.
-- **Will anyone pipe in years of dreams?** Each dream is saved, and the town rebuilt, before the next is read. So a year takes about 2 seconds and four years about 30, and the time grows with the square. An import command could save once.
+- **Is a paragraph with no date a dream, once I'm in the air?** We say no, as for any such line after takeoff. So if a dated dream is pasted there, its later paragraphs get "That isn't a command", and aren't held. We could hold every sentence.
+- **Does a dream that I cancel as I type it make the next one wait?** We say no, since it was neither saved nor held. So a first dream can be canceled and typed again, and is today's.
 
 ## Rules that must always hold
 1. Every quotation is my own words, word for word, with the date of the entry that it came from.
@@ -30,14 +24,12 @@
 - A quotation that stops in the middle of a clause has … there, even at the end of a line. A title's full stop doesn't end a sentence, even in "down Baker St. Then". A number is quoted with its sign, as in -5, $5 or 50%. Runs of spaces are shown as one, and control characters as �, but the file keeps them.
 - The map draws only the streets between landmarks that are next to each other.
 - Before takeoff, a line of three or more words that isn't a command begins a dream. So does a line of one or two words that ends in `.`, `!`, `?` or `…`, unless it's a command but for those marks. That exception covers `Swim.`, `Look out!` and a landmark's name.
-- A dream ends at a blank line, at the end of the input, at a line that's just `swim`, `wake` or `quit`, or at one that begins with a date, even a mistyped one. Blank lines are skipped between a date that's alone on its line, even a mistyped one, and the dream's first words. An answer in place of those words is still an answer. A line that's just `cancel` drops it.
+- A dream ends at a blank line, at the end of the input, at a line that's just `swim`, `wake` or `quit`, or at one that begins with a date, even a mistyped one. Blank lines are skipped between a date that's alone on its line, even a mistyped one, and the dream's first words. An answer in place of those words is still an answer. A line that's just `cancel` drops the dream that's being typed, and not a held one.
 - A morning may have several entries, and each is its own dream.
-- A dream whose date is mistyped or in the future is held until I say `keep` with a date, `append` or `cancel`. So is one with no date, once a dream has been saved or held in the sitting. A mistyped date stays in its text. An answer is for the oldest held dream, and one that can't be carried out leaves it held.
 - `append` is refused if the dream before was canceled while I typed it or had no words, or if its entry has changed on disk since this sitting saved it. It never reaches back to an earlier sitting.
 - `keep` is only an answer if all that follows it looks like a date, and has no end mark. So "Keep running." begins a dream.
-- Dreams that are still held when I leave are printed in full, after the question, and the exit code is 1.
 - A date is mistyped if the dream begins with something like one, but not with `today:`, `yesterday:` or a real date such as `2027-01-03:`. That covers `2027-01-O3:`, `3 January 2027:`, `Monday:`, `a week ago:`, `yesterdy:`, and a date with no colon. Such words can still begin a dream, after `today:`.
 - A line that isn't UTF-8 is left out, and the program says so and prints it back. If it began with a date, the rest of its dream keeps that date, and a later dream with no date is held.
-- Deleting asks first, and an entry's number is never used again. An entry that has changed on disk since it was shown is kept. A dated line in place of the answer keeps the entry, and begins a dream.
+- Deleting asks first, and an entry's number is never used again. An entry that has changed on disk since it was shown is kept. A dated line in place of the answer keeps the entry, and begins a dream. Any other line but yes just keeps it.
 - The end of the input counts as leaving.
 - If the journal can't be read or saved, the program prints back each dream that it has read and not saved, says why and exits with 1. It reads no more input. It never overwrites a damaged journal.

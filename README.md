@@ -12,7 +12,7 @@ A dream journal that turns your recurring images into a town you can swim above.
     stet release -o out/dreamtown
     out/dreamtown
 
-Type last night's dream, and end it with a blank line. To write one for another morning, or once you're in the air, begin it with `today:`, `yesterday:` or a date such as `2027-01-03:`. Most other ways of writing a date are noticed and refused. Any that isn't gets the dream filed under today, so check the date that's shown when it's saved. A dream is one paragraph: what follows a blank line is a new dream, with its own date.
+Type last night's dream, and end it with a blank line. Its first line needs three words, or to end in `.`, `!`, `?` or `…`, or it's taken for a command. To write one for another morning, or once you're in the air, begin it with `today:`, `yesterday:` or a date such as `2027-01-03:`. The date may have a line to itself. A dream's date is the morning that you woke from it, in local time.
 
 | Type | To |
 |-|-|
@@ -31,6 +31,28 @@ A town takes a few mornings to rise. To try one now, borrow a winter of somebody
 
 Your own journal is journal.json in ~/.local/share/dreamtown (or under `$XDG_DATA_HOME`), which only you can read. Nothing else is saved, and the program can't use the network.
 
+## When a dream is held
+The text can't always settle a dream's morning. So a dream is held, and isn't saved yet, when:
+- its date is mistyped or in the future, or
+- it has no date, and a dream has already been saved or held in this sitting.
+
+A blank line ends a dream, so a second paragraph is held. So is a line that only looks dated, such as "May 1984 was on the calendar", with the lines after it. You're shown how the dream begins, and can answer, in capitals or not:
+
+| Type | To |
+|-|-|
+| `keep today`, `keep yesterday`, `keep 2027-01-03` | save it as its own entry, for that morning |
+| `append` | add it as a new paragraph to the entry of the dream that you typed just before it, which keeps its number and date |
+| `cancel` | drop it |
+
+Any other line is taken as usual, so you can paste in many dreams and answer afterward. An answer is always for the oldest. If it can't be carried out, you're told why, and the dream is still held. A mistyped date stays in the dream's text. A held dream counts for nothing in the town. If you leave, or the input ends, while any are held, each is printed in full as not saved, and the program exits with 1. The same happens if the journal can't be read or saved.
+
+## Limits
+- **The first dream of a sitting is today's, unless it begins with something that's noticed as a date.** "Yesterday I was a wolf", `yesterday - a wolf` and `Christmas Eve:` aren't noticed. Nor, in any dream, is a slip that makes another real date, such as 2026 for 2027. So check the date that's shown when a dream is saved. To correct it, delete the entry and type it again.
+- Ctrl-C, or closing the window, loses a dream that's half typed or held.
+- A word recurs when it's in two entries, and not when it's repeated in one. Only dreaming of a landmark lifts its mist, and visiting doesn't. If no two places have drifted together lately, there's no question.
+- Words are matched by spelling and short lists. "Heroes" doesn't match "hero", "he leaves" matches "a leaf", and a well, or a friend called May or Will, is never a landmark.
+- Each dream is saved before the next is read, so piping in a year of them takes a few seconds, and four years about half a minute.
+
 ## What's proved, and what's tested
 Proved, for any journal:
 - **Quotations.** A quotation's phrase is an unbroken piece of an entry, and its date is that entry's. It begins and ends where words do, and has the word that it was asked for. That the right word is asked for, that … marks where it was cut, and that the phrase and its date are printed intact, is only tested.
@@ -38,10 +60,12 @@ Proved, for any journal:
 - **Streets.** Two landmarks have a street exactly when one entry has both of their words, and the street counts each such entry once. A landmark's list of streets has each of its streets once, and no others.
 - **The question.** The pair that's chosen has shared a dream in the last two weeks, and a larger part of their dreams than before. Its counts for both periods are right, and the dream that it points to is a recent one that has both. There's no pair only if no two places have drifted together. Which pair is chosen, when several have, is only tested.
 - **Deleting.** Deleting removes the entry with that number, date and text, and keeps every other. The journal is then read again, and the landmarks and streets are built from just its entries. That it's the entry that you were shown, and that its words are left in no file, is only tested.
+- **Holding.** Without an answer, a dream is only saved under the date that it began with, or under today if it has none and no dream has been saved or held in the sitting. It's never saved under a mistyped or future date. Once a dream has been read to its end, it's saved or held, even if the save fails. `keep` only saves the oldest held dream's text, under the date that you gave. A dream stays held until a save succeeds or you cancel it. That a good date or answer is acted on, and that held dreams are printed back, is only tested.
+- **Appending.** The entry keeps its number, its date and all of its old text, and the new paragraph follows that. No other entry changes. That it's the entry of the dream just before is only tested, against a model of generated sittings.
 - **Saving.** A change to the journal takes the lock, reads and then saves, and only succeeds if the save did. Nothing else writes a file. What's in the saved file, that the lock is held throughout, and that "Saved" is said only afterward are only tested, through crashes, power cuts, a failing disk and two windows at once.
 
 The proofs stop in two places:
 - **They stop short of the printed text.** Tests read the names, counts, dates and quotations back from what's printed, and the lines from the map, and compare them with a plain model of generated journals.
-- **They take an entry's words and date as given.** Words are proved to be in order and never empty, but where they're split, matching plurals and leaving out common words are only tested. So are reading a typed date, and telling which lines belong to it.
+- **They take an entry's words and date as given.** Words are proved to be in order and never empty, but where they're split, matching plurals and leaving out common words are only tested. So are reading a typed date or answer, and telling which lines belong to a dream.
 
 Neighborhoods, the layout, street names and swimming are only tested. The proofs don't rule out a crash. A journal's numbering is checked each time that it's read. A test also runs the built program on thirty years of dreams.

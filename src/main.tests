@@ -118,6 +118,13 @@ test "a held dream that's kept for today is its own entry" with scenarios {
   })
 }
 
+test "help explains holding, and held dreams wait for it" with scenarios {
+  with_tool(() => {
+    shown = sitting("{wolf_dream}help\nappend")
+    expect shown.contains("A dream is held, and isn't saved yet, if") and shown.contains("Added to")
+  })
+}
+
 test "a paragraph that's appended is part of one dream" with scenarios {
   with_tool(() => {
     expect sitting("{wolf_dream}append\ntown")

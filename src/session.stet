@@ -32,6 +32,16 @@ const help = """
     read 3            read entry 3
     delete 3          delete entry 3, and all that stood on it alone
     wake              leave, with a question to take along
+
+  A dream is held, and isn't saved yet, if its date is mistyped or in the
+  future, or if it has no date and follows another. Answer for the oldest:
+
+    keep today        save it as its own entry, for this morning
+    keep 2027-01-03   or for another, which may be keep yesterday
+    append            add it to the dream that you typed just before it
+    cancel            drop it
+
+  If you leave while any are held, they're printed back, and aren't saved.
   """
 
 // A line that isn't UTF-8 is garbled. Its words are left out, but its date still counts.
