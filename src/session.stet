@@ -252,6 +252,7 @@ fn Session.write_garbled_dream(edit self, heading: Heading) {
 
 fn Session.save(self, date: Date, text: Str) -> Entry {
   claim if succeeds { storage.change returned _ }
+  claim before Journal.add(_, morning, words) { morning == date and words == text }
 
   entry = storage.change(@folder, (edit journal) => journal.add(date, text))
   say("Saved as entry {entry.number}, {prose.date(entry.date)}.")
@@ -300,6 +301,9 @@ fn Session.settle(edit self, answer: Answer) {
 // If the dream can't be appended, this says why and returns none.
 fn Session.append(self, oldest: Held) -> Entry? {
   claim if succeeds and result is not none { storage.change returned _ }
+  claim before Journal.append(_, entry, words) {
+    oldest.previous == :saved(entry) and words == oldest.draft.text
+  }
 
   match oldest.previous {
     none => say_still_held("No dream was typed before it in this sitting")
