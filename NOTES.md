@@ -1,30 +1,40 @@
 # Notes
 
 ## Open questions
-- **Is a paragraph with no date a dream, once I'm in the air?** We say no, as for any such line after takeoff. So if a dated dream is pasted there, its later paragraphs get "That isn't a command", and aren't held. We could hold every sentence.
-- **Does a dream that I cancel as I type it make the next one wait?** We say no, since it was neither saved nor held. So a first dream can be canceled and typed again, and is today's.
+- **Is the apostrophe of "parents' house" part of its word?** We say yes, since a possessive doesn't matter. So an apostrophe after an s doesn't break a phrase or stop a line from being a ruling, even if it closes a quotation.
+- **Does "as typed" keep my capitals?** We say yes, so that `name NYC` gives NYC. So `name BLACK DOG` gives BLACK DOG.
+- **In the air, does `keep` or `append` leave a dream "just saved"?** We say no, since the answer is a line between that dream and the next. So a sentence after it isn't a command, as before.
 
 ## Rules that must always hold
 1. Every quotation is my own words, word for word, with the date of the entry that it came from.
 2. Two landmarks share a street only if I dreamed of both in one dream.
 3. When I delete an entry, everything that depended on it alone is gone, and no other entry is touched.
 4. A dream that I was told is saved is never lost, even after a crash or with two windows open.
-5. A word is a landmark exactly when it has come up in two or more of my dreams, unless it's a common word such as "the".
+5. An image is a landmark exactly when something counts for it in two or more of my dreams. Unless a ruling says otherwise, a word counts for itself, and a common word such as "the" for nothing.
 6. The question that I get on leaving is about two places that really have drifted together lately.
 7. A dream with no date that follows another is never saved until I say where it belongs.
 8. By the time I leave, each dream that I began has been saved, dropped by me, or printed back as not saved.
 9. Appending keeps all of the entry's old words and its date, and touches no other entry.
+10. A ruling never changes an entry, and restoring it leaves the town as if it had never been made.
+11. A banished term is never a landmark, and a joined term is never a landmark of its own.
+12. No saved ruling mentions a term that occurs in no entry.
+13. A term has one ruling at most, and no join leads back to itself.
+14. A ruling or a restoring that was confirmed is kept as safely and privately as a dream, and one that was refused changes nothing.
 
 ## Other rules
-- Words are matched by the rules of English. Case, possessives and most plurals don't matter, but tenses do. Numbers, single letters, the titles Mr, Mrs, Ms, Dr and St, and the words in src/common_words.txt are never landmarks.
+- Words are matched by the rules of English. Case, possessives and most plurals don't matter, but tenses do. Numbers, single letters, the titles Mr, Mrs, Ms, Dr and St, and the words in src/common_words.txt aren't landmarks unless I name them, or join something to them. A common word isn't taken for a plural, so `name doe` doesn't count "does".
+- A term still occurs where an overlapping phrase wins its words. So it can be ruled on, and its ruling stays.
+- `swim to` takes any term. The other ways of making for a landmark only take several words if those are a landmark, so "Go to the old house" can begin a dream. If The End and End are both landmarks, `swim to the end` is for the first.
+- A landmark's name that looks like a date, such as May 1984, begins a held dream if only blank lines separate it from a dream that was saved or held. Otherwise it makes for the landmark.
+- If the journal is edited by hand so that joins form a loop, their terms count for nothing until one is restored. A ruling whose term was edited away goes at the next deletion.
 - A landmark is in mist once it hasn't been dreamed for 14 days, and sunk at 30. A sunk one shows no phrases from the air, but can still be landed on.
 - Closeness is the share of the dreams with either of two landmarks that have both. A landmark's neighborhood has its closest companion, and any other whose closeness is 60% or more. So a new entry can move landmarks.
 - Two places have drifted together if they were closer in the last 14 days, counting today, than before that. The pair comes from the newest dream that has one.
-- A street is named for a word from the first dream that its ends shared, and one that isn't a landmark if it can be.
-- A quotation that stops in the middle of a clause has … there, even at the end of a line. A title's full stop doesn't end a sentence, even in "down Baker St. Then". A number is quoted with its sign, as in -5, $5 or 50%. Runs of spaces are shown as one, and control characters as �, but the file keeps them.
+- A street is named for an image from the first dream that its ends shared, and one that isn't a landmark if it can be. That may be a named phrase, but never one word of it.
+- A quotation that stops in the middle of a clause has … there, even at the end of a line. A title's full stop doesn't end a sentence, even in "down Baker St. Then". A number is quoted with its sign, as in -5, $5 or 50%. Runs of spaces are shown as one, a line break inside a quoted term as a space, and control characters as �, but the file keeps them.
 - The map draws only the streets between landmarks that are next to each other.
-- Before takeoff, a line of three or more words that isn't a command begins a dream. So does a line of one or two words that ends in `.`, `!`, `?` or `…`, unless it's a command but for those marks. That exception covers `Swim.`, `Look out!` and a landmark's name.
-- A dream ends at a blank line, at the end of the input, at a line that's just `swim`, `wake` or `quit`, or at one that begins with a date, even a mistyped one. Blank lines are skipped between a date that's alone on its line, even a mistyped one, and the dream's first words. An answer in place of those words is still an answer. A line that's just `cancel` drops the dream that's being typed, and not a held one.
+- Before takeoff, a line of three or more words that isn't a command begins a dream. So does a line of one or two words that ends in `.`, `!`, `?` or `…`, unless it's a command but for those marks. That exception covers `Swim.`, `Look out!` and a landmark's name, but not the commands for rulings, so `Name tags.` begins a dream. In the air, such a line begins a held dream if only blank lines separate it from a dream that was saved or held, and otherwise isn't a command.
+- A dream ends at a blank line, at the end of the input, at a line that's just `swim`, `wake` or `quit`, or at one that begins with a date, even a mistyped one. Blank lines are skipped between a date that's alone on its line, even a mistyped one, and the dream's first words. An answer in place of those words is still an answer. A line that's just `cancel` drops the dream that's being typed, and not a held one. A dream that's dropped in that way doesn't make the next one wait.
 - A morning may have several entries, and each is its own dream.
 - `append` is refused if the dream before was canceled while I typed it or had no words, or if its entry has changed on disk since this sitting saved it. It never reaches back to an earlier sitting.
 - `keep` is only an answer if all that follows it looks like a date, and has no end mark. So "Keep running." begins a dream.
