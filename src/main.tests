@@ -265,6 +265,34 @@ test "a short sentence begins no dream in the air, or if it's a landmark's name"
   })
 }
 
+const two_herons = "2026-12-01: A heron.\n\n2026-12-02: A heron."
+
+test "in the air, the paragraphs after a dream are held" with scenarios {
+  with_tool(() => {
+    _ = sitting(two_herons)
+    paste = "today: A wolf sat down.\n\n\nThen it ate my coat.\n\nIt left.\n\n"
+    expect sitting("{each("swim", "land on heron")}\n{paste}append\nappend\nread 3")
+      .contains("| A wolf sat down. | | Then it ate my coat. | | It left. You wake.")
+  })
+}
+
+test "in the air, any other line after a dream ends the paste" with scenarios {
+  with_tool(() => {
+    _ = sitting(two_herons)
+    between = each(
+      "swim",
+      "\nlook",
+      "\nswin",
+      "\nHeron.",
+      "\nIt left.\ncancel",
+      "\nIt left.\n\ncancel",
+      "\nIt left.\n\nappend",
+    )
+    expect sitting("swim\ntoday: A wolf sat down.\n{between}\n\nwhat is this")
+      .contains("put today: before it if it's a dream. You wake.")
+  })
+}
+
 test "swim ends a dream, and isn't written into it" with scenarios {
   with_tool(() => {
     expect sitting("A heron stood there.\n{each("swim", "Swim")}\nread 1")

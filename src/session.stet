@@ -56,6 +56,7 @@ pub type Session {
   swimmer: Swimmer,
   held: Holding,
   unread_line: Line? = none,
+  is_after_dream: Bool = false,  // Only blank lines have come since a dream was saved or held.
 }
   // The town that's shown is never older than the journal that was last read.
   claim identical(@view.town, Town.of(@journal.entries))
@@ -123,7 +124,10 @@ fn Session.print_unsaved(self) {
 type Next = stay | leave
 
 fn Session.answer(edit self, line: Line) -> Next {
-  match commands.parse(line.text, @view.today) {
+  command = commands.parse(line.text, @view.today)
+  is_after_dream = @is_after_dream
+  if command is not :nothing { @is_after_dream = false }
+  match command {
     :nothing => return :stay
     :help => Console.print(help)
     :list_entries => @list_entries()
@@ -136,7 +140,7 @@ fn Session.answer(edit self, line: Line) -> Next {
     :misdated_dream(_) if line.is_garbled => @write_garbled_dream(:mistyped)
     :dated_dream(date, start) => @write_dream(:dated(date), start, is_date_alone: start.is_empty())
     :misdated_dream(start) => @write_dream(:mistyped, start, is_date_alone: dates.is_alone(start))
-    :sentence(start) if @begins_dream(start) => @write_dream(:undated, start)
+    :sentence(start) if @begins_dream(start, is_after_dream) => @write_dream(:undated, start)
     :unknown(word) if @view.find(word) is not none => print(@swimmer.make(:swim_to(word), @view))
     :sentence(_) | :unknown(_) => {
       say("That isn't a command. Type help, or put today: before it if it's a dream.")
@@ -149,8 +153,9 @@ fn Session.answer(edit self, line: Line) -> Next {
 }
 
 // A landmark's name is a command too, so "Heron." is like "Swim."
-fn Session.begins_dream(self, sentence: Str) -> Bool {
-  @swimmer.spot() is none and @view.find(commands.without_end_marks(sentence)) is none
+fn Session.begins_dream(self, sentence: Str, is_after_dream: Bool) -> Bool {
+  (@swimmer.spot() is none or is_after_dream)
+    and @view.find(commands.without_end_marks(sentence)) is none
 }
 
 fn say(text: Str) { print(prose.wrap(text)) }
@@ -234,10 +239,12 @@ fn Session.write_dream(edit self, heading: Heading, start: Str, is_date_alone: B
       }
 
       @held.note_saved(entry)
+      @is_after_dream = true
       @tell_news()
     }
     (some(text), none) => {
       @held.hold(Draft { heading, text })
+      @is_after_dream = true
       print(@held.notice(@view.today))
     }
   }
