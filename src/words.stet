@@ -58,14 +58,35 @@ pub fn spelling(word: Str) -> Text {
   unicode.nfc(unicode.lower(word)).replace("’", "'").trim_suffix("'s")
 }
 
-// What a word's spellings have in common, so that "Horses" and "horse's" are one image. Returns
-// none for a common word or a number.
-pub fn image_key(word: Str) -> Text? {
+pub data Word {
+  span: Span,
+  key: Text,       // What its spellings have in common, so that "Horses" and "horse's" are one.
+  is_image: Bool,  // False for a common word or a number.
+}
+
+pub fn read(text: Str) -> List<Word> {
+  split(text).map(span => {
+    (key, is_image) = classify(text[span.start..span.end])
+    Word { span, key, is_image }
+  })
+}
+
+// The word's key, and whether it's an image.
+fn classify(word: Str) -> (Text, Bool) {
   plain = spelling(word)
-  if plain.char_count() < 2 or common_words.has(plain) or is_contraction(plain) { return none }
-  if not plain.chars.any(char => unicode.is_letter(char)) { return none }
+  if common_words.has(plain) { return (plain, false) }  // "Does" isn't the plural of "doe".
   key = singular(plain)
-  if common_words.has(key) { none } else { key }
+  can_be_image = plain.char_count() >= 2
+    and not is_contraction(plain)
+    and plain.chars.any(char => unicode.is_letter(char))
+    and not common_words.has(key)
+  (key, can_be_image)
+}
+
+// Returns none for a common word or a number.
+pub fn image_key(word: Str) -> Text? {
+  (key, is_image) = classify(word)
+  if is_image { key } else { none }
 }
 
 // Each image's key, with the spelling that it first has in the text.
