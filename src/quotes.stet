@@ -1,6 +1,7 @@
 // Quotations. Only this module can make one, and one can only be shown together with its date.
 import time { Date }
 import ./journal { Entry }
+import ./lexicon { Lexicon }
 import ./prose
 import ./words { Span }
 
@@ -12,22 +13,22 @@ pub Quote is Shown {
   fn text(self) -> Text {
     before = if @is_cut_before { "…" } else { "" }
     after = if @is_cut_after { "…" } else { "" }
-    "“{before}{@phrase}{after}” ({prose.date(@date)})"
+    "“{before}{@phrase.replace("\n", " ")}{after}” ({prose.date(@date)})"
   }
 }
 
-// The phrase around the first mention of an image, which the entry has to have.
-pub fn about(entry: Entry, key: Str) -> Quote {
+// The phrase around the first words that count for an image, which the entry has to have.
+pub fn about(entry: Entry, lexicon: Lexicon, key: Str) -> Quote {
   // It's an unbroken piece of the entry, byte for byte, and has that entry's date.
   claim entry.text.contains(result.phrase) and result.date == entry.date
 
-  // It begins and ends where words do, and one of its words is the image.
+  // It begins and ends where words do, and has all of a piece that counts for the image.
   claim any span: Span {
-    is_phrase_about(entry.text, words.split(entry.text), span, key)
+    is_phrase_about(entry.text, lexicon, span, key)
       and result.phrase.bytes == entry.text.bytes[span.start..span.end]
   }
 
-  excerpt = choose_excerpt(entry.text, key)
+  excerpt = choose_excerpt(entry.text, lexicon, key)
   phrase = entry.text[excerpt.span.start..excerpt.span.end]
   prove appears_at(entry.text.bytes, phrase.bytes, excerpt.span.start)
 
@@ -39,12 +40,15 @@ pub fn about(entry: Entry, key: Str) -> Quote {
   }
 }
 
-spec fn is_phrase_about(text: Str, spans: [Span], phrase: Span, key: Str) -> Bool {
+spec fn is_phrase_about(text: Str, lexicon: Lexicon, phrase: Span, key: Str) -> Bool {
+  written = words.read(text)
   phrase.start < phrase.end <= text.size
-    and (any word in spans { word.start == phrase.start })
-    and (any word in spans { word.end == phrase.end })
-    and any word in spans {
-      phrase.start <= word.start and word.end <= phrase.end and words.is_image(text, word, key)
+    and (any word in written { word.span.start == phrase.start })
+    and (any word in written { word.span.end == phrase.end })
+    and any piece in lexicon.pieces(text, written) {
+      piece.image == key
+        and phrase.start <= written[piece.first].span.start
+        and written[piece.last].span.end <= phrase.end
     }
 }
 
@@ -58,28 +62,29 @@ const min_phrase_words = 5
 const max_words_each_side = 9
 
 // Takes the words between the nearest pauses, and goes past weak ones while that's too few.
-fn choose_excerpt(text: Str, key: Str) -> Excerpt {
-  claim is_phrase_about(text, words.split(text), result.span, key)
+fn choose_excerpt(text: Str, lexicon: Lexicon, key: Str) -> Excerpt {
+  claim is_phrase_about(text, lexicon, result.span, key)
 
-  spans = words.split(text)
-  center = spans.find_where(span => words.image_key(text[span.start..span.end]) == key)
-    else panic("the entry has the image")
+  written = words.read(text)
+  spans = written.map(word => word.span)
+  pieces = lexicon.pieces(text, written)
+  center = pieces.first_where(piece => piece.image == key) else panic("the entry has the image")
 
-  var first = center, last = center
+  var first = center.first, last = center.last
   for limit in [Pause.conjunction, Pause.clause, Pause.sentence] {
     if last - first + 1 >= min_phrase_words { break }
-    while center - first < max_words_each_side
+    while center.first - first < max_words_each_side
         and Int(pause_before(text, spans, first)) < Int(limit) {
       first -= 1
     }
 
-    while last - center < max_words_each_side
+    while last - center.last < max_words_each_side
         and Int(pause_before(text, spans, last + 1)) < Int(limit) {
       last += 1
     }
   }
 
-  start = if first < center and is_joiner(text, spans[first]) { first + 1 } else { first }
+  start = if first < center.first and is_joiner(text, spans[first]) { first + 1 } else { first }
   Excerpt {
     span: Span { start: spans[start].start, end: spans[last].end },
     is_cut_before: is_cut_before(text, spans, first),

@@ -1,6 +1,11 @@
+import ./rulings { Ruling }
 import ./samples
 
-fn quote(text: Str, key: Str) -> Text { "{about(samples.entries([(3, text)])[0], key)}" }
+fn unruled() -> Lexicon { Lexicon.of([]) }
+
+fn quote(text: Str, key: Str, standing: [Ruling] = []) -> Text {
+  "{about(samples.entries([(3, text)])[0], Lexicon.of(standing), key)}"
+}
 
 test "a quotation is the clause around the word, with its date" {
   expect quote("It rained. I fed the Herons by hand, and they thanked me for it.", "heron")
@@ -51,7 +56,7 @@ test "within a clause, a quotation stops only between words, and marks each cut"
 ) {
   start = typed_out(before).map(((word, gap)) => "{word}{gap}").join("")
   end = typed_out(after).map(((word, gap)) => "{gap}{word}").join("")
-  found = about(samples.entries([(3, "{start}heron{end}")])[0], "heron")
+  found = about(samples.entries([(3, "{start}heron{end}")])[0], unruled(), "heron")
   (kept_start, some(kept_end)) = found.phrase.cut_text("heron") else panic("it has its word")
   (lost_start, lost_end) = (start.trim_suffix(kept_start), end.trim_prefix(kept_end))
   expect lost_start.is_empty() or lost_start.trim_end() != lost_start
@@ -77,7 +82,7 @@ test "a title's full stop changes nothing about a quotation, and a title is no i
 
   text = pieces.join("")
   expect quote(text, "heron").replace(".", "") == quote(text.replace(".", ""), "heron")
-  expect words.images(text).all((key, _) => key is "heron" | "jone" | "ex-mr")
+  expect unruled().images(text).all((key, _) => key is "heron" | "jone" | "ex-mr")
 }
 
 test "a title isn't parted from its name, but a sentence can still end near one" {
@@ -95,10 +100,25 @@ test "a title isn't parted from its name, but a sentence can still end near one"
 test "a quotation is made of whole words, and has its image" (pieces: List<Text>) {
   text = pieces.join(" heron ")
   all_words = words.split(text)
-  for key, _ in words.images(text) {
-    span = choose_excerpt(text, key).span
+  for key, _ in unruled().images(text) {
+    span = choose_excerpt(text, unruled(), key).span
     expect all_words.any(word => word.start == span.start)
     expect all_words.any(word => word.end == span.end)
-    expect words.images(text[span.start..span.end]).has(key)
+    expect unruled().images(text[span.start..span.end]).has(key)
   }
+}
+
+test "a quotation holds all of a phrase, whatever pause is inside it" {
+  expect quote("Two Black\ndogs ran off.", "black dog", [:name("black dog")])
+    == "“Two Black dogs ran off” (3 January 2027)"
+  expect quote("We all went out for fish and chips.", "fish and chip", [:name("fish and chips")])
+    == "“We all went out for fish and chips” (3 January 2027)"
+  expect quote("No. And yet.", "and yet", [:name("and yet")]) == "“And yet” (3 January 2027)"
+}
+
+test "a quotation is of words that counted for its image" {
+  expect quote("A black dog sat. A dog ran.", "dog", [:name("black dog")])
+    == "“A dog ran” (3 January 2027)"
+  expect quote("It rained. My Mother’s hat blew off.", "mom", [:join("mother", "mom")])
+    == "“My Mother’s hat blew off” (3 January 2027)"
 }

@@ -1,16 +1,18 @@
-// The town's landmarks and streets. A town is a function of the journal's entries and nothing else,
-// so a deleted entry can't leave anything behind in it.
+// The town's landmarks and streets. A town is a function of the journal's entries and rulings and
+// nothing else, so a deleted entry or a restored term can't leave anything behind in it.
 part proofs/town
 
 import time { Date }
 import ./journal { Entry }
-import ./words
+import ./lexicon { Lexicon }
+import ./rulings { Ruling }
 
 // An entry, with the images in it.
 pub type Dream { pub readonly entry: Entry, pub readonly images: Map<Text, Text> }
-  claim identical(@images, words.images(@entry.text))
 
-fn Dream.of(entry: Entry) -> Dream { Dream { entry, images: words.images(entry.text) } }
+fn Dream.of(entry: Entry, lexicon: Lexicon) -> Dream {
+  Dream { entry, images: lexicon.images(entry.text) }
+}
 
 pub data Landmark {
   key: Text,
@@ -23,8 +25,11 @@ pub type Place = Size
 pub type Town {
   pub readonly dreams: List<Dream>,        // Oldest first.
   pub readonly landmarks: List<Landmark>,  // In the order that they were first dreamed.
+  pub readonly lexicon: Lexicon,
   places: Map<Text, Place>,
 }
+  claim every dream in @dreams { identical(dream.images, @lexicon.images(dream.entry.text)) }
+
   // A landmark stands on two or more dreams, and they're just the ones that have its word.
   claim every landmark in @landmarks {
     landmark.dreams.size >= 2 and lists_dreams_of(@dreams, landmark.key, landmark.dreams)
@@ -55,7 +60,7 @@ spec fn recurs(dreams: [Dream], key: Str) -> Bool {
   }
 }
 
-pub fn Town.of(entries: [Entry]) -> Town {
+pub fn Town.of(entries: [Entry], standing: [Ruling] = []) -> Town {
   // The town is made of these entries, all of them, and no others.
   claim result.dreams.size == entries.size
   claim every dream in result.dreams { entries.has(dream.entry) }
@@ -70,7 +75,8 @@ pub fn Town.of(entries: [Entry]) -> Town {
     }
   }
 
-  dreams = dreams_by_date(entries)
+  lexicon = Lexicon.of(standing)
+  dreams = dreams_by_date(entries, lexicon)
   index = index_by_image(dreams)
   prove every key: Text {
     if recurs(dreams, key) { index.has(key) and index[key].size >= 2 }
@@ -92,17 +98,18 @@ pub fn Town.of(entries: [Entry]) -> Town {
     }
   }
 
-  Town { dreams, landmarks, places }
+  Town { dreams, landmarks, lexicon, places }
 }
 
-fn dreams_by_date(entries: [Entry]) -> List<Dream> {
+fn dreams_by_date(entries: [Entry], lexicon: Lexicon) -> List<Dream> {
+  claim every dream in result { identical(dream.images, lexicon.images(dream.entry.text)) }
   claim result.size == entries.size and is_oldest_first(result)
   claim every dream in result { entries.has(dream.entry) }
   claim every entry in entries {
     any dream in result { dream.entry == entry }
   }
 
-  entries.sorted_by(entry => entry.date.day_number()).map(entry => Dream.of(entry))
+  entries.sorted_by(entry => entry.date.day_number()).map(entry => Dream.of(entry, lexicon))
 }
 
 fn index_by_image(dreams: [Dream]) -> Map<Text, List<Size>> {
@@ -168,7 +175,7 @@ pub fn Town.places_in(self, dream: Size) -> List<Place> {
   @dreams[dream].images.filter_map((key, _) => @find(key))
 }
 
-// A landmark's word, as it was spelled in its first dream.
+// A landmark's term in a ruling, or else its word as it was spelled in its first dream.
 pub fn Town.word(self, place: Place) -> Text {
   landmark = @landmarks[place]
   @dreams[landmark.dreams[0]].images[landmark.key]
@@ -199,7 +206,7 @@ pub type Street {
 }
 
 pub spec fn Town.has(self, dream: Dream, place: Place) -> Bool {
-  place < @landmarks.size and words.images(dream.entry.text).has(@landmarks[place].key)
+  place < @landmarks.size and @lexicon.images(dream.entry.text).has(@landmarks[place].key)
 }
 
 pub spec fn Town.has_both(self, dream: Dream, a: Place, b: Place) -> Bool {

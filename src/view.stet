@@ -7,14 +7,15 @@ import ./mist { Mist }
 import ./neighborhoods { Neighborhood }
 import ./prose
 import ./quotes { Quote }
+import ./rulings { Ruling }
 import ./scenery
 import ./town { Place, Street, Town }
 import ./words
 
 pub type View { pub readonly town: Town, pub readonly layout: Layout, pub today: Date }
 
-pub fn View.of(entries: [Entry], today: Date) -> View {
-  built = Town.of(entries)
+pub fn View.of(entries: [Entry], today: Date, standing: [Ruling] = []) -> View {
+  built = Town.of(entries, standing)
   View { town: built, layout: Layout.of(built), today }
 }
 
@@ -28,7 +29,7 @@ pub fn View.name(self, place: Place) -> Text { prose.capitalized(@town.word(plac
 pub fn View.mist_over(self, place: Place) -> Mist { mist.over(@town, place, @today) }
 
 pub fn View.quote(self, place: Place, dream: Size) -> Quote {
-  quotes.about(@town.dreams[dream].entry, @key(place))
+  quotes.about(@town.dreams[dream].entry, @town.lexicon, @key(place))
 }
 
 pub fn View.neighborhood_name(self, neighborhood: Neighborhood) -> Text {
@@ -52,7 +53,7 @@ pub fn View.street_name(self, street: Street) -> Text {
   ends = [@key(street.from), @key(street.to)].sorted()
   signs = @passing_things(@town.dreams[street.dreams[0]].entry.text)
   if signs.is_empty() {
-    return "{ends.map(key => prose.capitalized(key)).join("-")} {kind}"
+    return "{ends.map(key => @town.lexicon.name(key) else prose.capitalized(key)).join("-")} {kind}"
   }
 
   "{prose.capitalized(scenery.pick(signs.map(sign => sign[..]), ends.join(" ")))} {kind}"
@@ -60,12 +61,16 @@ pub fn View.street_name(self, street: Street) -> Text {
 
 // The images that never became landmarks. Those after an article are seldom verbs.
 fn View.passing_things(self, text: Str) -> List<Text> {
-  written = words.split(text).map(span => text[span.start..span.end])
+  written = words.read(text)
   var things = List<Text>()
-  for at in 1..written.size {
-    if unicode.lower(written[at - 1]) is not "a" | "an" | "the" | "my" | "of" { continue }
-    if words.image_key(written[at]) is some(key) and @town.find(key) is none {
-      things.push(words.spelling(written[at]))
+  for piece in @town.lexicon.pieces(text, written) {
+    before = written.get(piece.first - 1)?.span else continue
+    if unicode.lower(text[before.start..before.end]) is not "a" | "an" | "the" | "my" | "of" {
+      continue
+    }
+
+    if piece.image is some(key) and @town.find(key) is none {
+      things.push(@town.lexicon.spelling(key, text, written[piece.first]))
     }
   }
 

@@ -89,26 +89,6 @@ pub fn image_key(word: Str) -> Text? {
   if is_image { key } else { none }
 }
 
-// Each image's key, with the spelling that it first has in the text.
-pub fn images(text: Str) -> Map<Text, Text> {
-  // Every word is looked at, and nothing else.
-  claim every key: Text {
-    result.has(key) == any word in split(text) { is_image(text, word, key) }
-  }
-
-  var found = Map<Text, Text>()
-  for span in split(text) {
-    word = text[span.start..span.end]
-    if image_key(word) is some(key) { _ = found.get_or_insert_by(key, () => spelling(word)) }
-  }
-
-  found
-}
-
-pub spec fn is_image(text: Str, word: Span, key: Str) -> Bool {
-  text.slice(word.start, word.end) is some(written) and image_key(written) == key
-}
-
 const common_list: Str = embed "common_words.txt"
 const title_list = "mr mrs ms dr st"
 const common_words: Set<Text> = word_set("{common_list} {title_list}")

@@ -1,3 +1,5 @@
+import ./lexicon { Lexicon }
+
 fn words_of(text: Str) -> List<Text> { split(text).map(span => text[span.start..span.end]) }
 
 test "words keep their inner apostrophes and hyphens" {
@@ -33,16 +35,11 @@ test "common words and numbers aren't images" {
     is none
 }
 
-test "a text's images come once each, in order" {
-  expect images("The Horses ate a horse's hat.").into_list()
-    == [("horse", "horses"), ("ate", "ate"), ("hat", "hat")]
-}
-
 test "any text splits into words that are in order and don't touch" (text: Text) {
   spans = split(text)
   expect spans.all(span => span.start < span.end and text.slice(span.start, span.end) is not none)
   for i in 1..spans.size { expect spans[i - 1].end < spans[i].start }
-  _ = images(text)
+  _ = Lexicon.of([]).images(text)
 }
 
 const some_words: List<Str> = [
