@@ -377,7 +377,7 @@ fn Session.delete_entry(edit self, number: Int) {
   if reply.text.trim().lower_ascii() is not "yes" | "y" { return say("Entry {number} is kept.") }
 
   outcome = storage.change(@folder, (edit journal) => {
-    if journal.remove(entry) { return "is deleted" }
+    if journal.remove(entry) is not none { return "is deleted" }
     if journal.find(number) is none { return "was already deleted" }
     "has changed since it was shown, so it's kept"
   })

@@ -244,7 +244,7 @@ test "after a deletion, it's as if the entry had never been written" (
   }
 
   for sketch in sketches { _ = control.add(samples.days_ago(sketch.age), sketch.text()) }
-  expect journal.remove(journal.entries[at])
+  expect journal.remove(journal.entries[at]) is not none
 
   // Landing is left out, since it shows the entries' numbers.
   moves: List<Move> = [:wander, :map, :directory, :stroke(:south)]

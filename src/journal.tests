@@ -1,0 +1,38 @@
+import ./samples
+
+fn ruled(texts: [Str], standing: [Ruling]) -> Journal {
+  var journal = Journal.new()
+  for text in texts { _ = journal.add(samples.today, text) }
+  for ruling in standing { journal.rule(ruling) }
+  journal
+}
+
+test "a journal from before rulings still opens" {
+  saved = `{"entries": [{"number": 1, "date": "2027-01-06", "text": "A wolf."}], "next_number": 2}`
+  expect json.decode_saved<Journal>(saved) == ruled(["A wolf."], [])
+}
+
+test "rulings are read back as they were typed" {
+  journal = ruled(["Dr. Who, mom, ma"], [:name("dr. WHO"), :banish("Moms"), :join("ma", "mom")])
+  expect json.decode_saved<Journal>(json.encode(journal)) == journal
+}
+
+test "a refusal says why, and changes nothing" {
+  before = ruled(["Mom, mother, heron."], [:join("mother", "mom"), :join("mom", "heron")])
+  var journal = copy before
+  expect journal.rule(:name("Mothers")) fails :has_ruling(:join("mother", "mom"))
+  expect journal.rule(:banish("mother heron")) fails :in_no_entry("mother heron")
+  expect journal.rule(each(:join("heron", "elk"), :join("elk", "heron"))) fails :in_no_entry("elk")
+  expect journal.rule(:join("heron", each("herons", "mom", "mother"))) fails :circular
+  expect journal.restore("heron") fails :has_no_ruling("heron")
+  expect journal == before
+}
+
+test "a deletion takes every ruling that mentions a term that's gone, and no other" {
+  var journal = ruled(
+    ["A secret black dog.", "A black dog, a hat."],
+    [:join("hat", "secret"), :name("black dog"), :banish("secret"), :banish("dog")],
+  )
+  expect journal.remove(journal.entries[0]) == [:join("hat", "secret"), :banish("secret")]
+  expect journal.rulings == [:name("black dog"), :banish("dog")]
+}
