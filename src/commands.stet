@@ -4,7 +4,9 @@ import time { Date }
 import unicode
 import ./dates
 import ./layout { Direction }
+import ./rulings { Ruling }
 import ./swimmer { Move }
+import ./terms { Term }
 import ./words
 
 pub type Command =
@@ -13,6 +15,9 @@ pub type Command =
   | list_entries
   | read_entry(Int)
   | delete_entry(Int)
+  | rule(Ruling)
+  | restore(Term)
+  | list_rulings
   | move(Move)
   | leave
   | answer(Answer)
@@ -29,6 +34,7 @@ pub fn parse(line: Str, today: Date) -> Command {
   if dates.read(text, today) is some((date, rest)) { return :dated_dream(date, rest) }
   if parse_answer(text, today) is some(answer) { return :answer(answer) }
   if dates.looks_dated(text) { return :misdated_dream(text) }
+  if parse_ruling(text) is some(command) { return command }
   parse_command(text) else if is_sentence(text, today) { :sentence(text) } else { :unknown(text) }
 }
 
@@ -65,6 +71,26 @@ fn parse_answer(text: Str, today: Date) -> Answer? {
     else => none
   }
 }
+
+// This is apart from `parse_command`, so that "Name tags." is a sentence, unlike "Swim north."
+fn parse_ruling(text: Str) -> Command? {
+  typed = unicode.words(text)
+  verb = (try typed.first()).lower_ascii()
+  rest = typed[1..]
+  match verb {
+    "name" => :rule(:name(try parse_term(rest)))
+    "banish" => :rule(:banish(try parse_term(rest)))
+    "join" => {
+      to = try rest.find_where(word => word.equals_no_case_ascii("to"))
+      :rule(:join(try parse_term(rest[..to]), try parse_term(rest[to + 1..])))
+    }
+    "restore" => :restore(try parse_term(rest))
+    "rulings" if rest.is_empty() => :list_rulings
+    else => none
+  }
+}
+
+fn parse_term(typed: [Str]) -> Term? { Term.of(typed.join(" ")) }
 
 fn parse_command(text: Str) -> Command? {
   lower = unicode.lower(text)

@@ -66,3 +66,26 @@ test "a dream may begin like an answer" {
 test "a date before a colon begins a dream" {
   expect parse("2027-01-03: wake", today) == :dated_dream(samples.days_ago(3), "wake")
 }
+
+test "a ruling keeps its terms as typed, and a join is split at the first to" {
+  expect parse(" NAME  Dr.  jones ", today) == :rule(:name("Dr. jones"))
+  expect parse("banish Baker St.", today) == :rule(:banish("Baker St."))
+  expect parse("Join the road TO road to Rome", today) == :rule(:join("the road", "road to Rome"))
+  expect parse("restore a big black dog", today) == :restore("a big black dog")
+  expect parse("Rulings", today) == :list_rulings
+}
+
+test "a line with a longer term, or with punctuation, isn't a ruling" {
+  line = each(
+    "Name tags.",
+    "Rulings!",
+    "Rulings came down",
+    "Name tags were on every door",
+    "banish him, she said",
+    "join the circus",
+    "join to to mom",
+    "join mom to",
+    "join mom to a very big black dog",
+  )
+  expect parse(line, today) == :sentence(line) and parse("name", today) == :unknown("name")
+}

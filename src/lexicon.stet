@@ -3,11 +3,11 @@ import ./rulings { Ruling }
 import ./terms
 import ./words { Word }
 
-// Both maps go by terms' keys.
+// Terms and words are kept by their keys.
 pub type Lexicon {
   names: Map<Text, Text> = Map(),        // For every term that a ruling mentions.
   removals: Map<Text, Removal> = Map(),  // For those that don't count for themselves.
-  phrase_starts: Set<Text> = Set(),      // Their first words, so that most words need no search.
+  pub readonly term_words: Set<Text> = Set(),
 }
 
 type Removal = banished | joined_to(Text)
@@ -17,7 +17,7 @@ pub fn Lexicon.of(standing: [Ruling]) -> Lexicon {
   for ruling in standing {
     for term in ruling.mentioned() {
       _ = lexicon.names.get_or_insert(terms.key(term), terms.capitalized(term))
-      lexicon.phrase_starts.add(words.read(term)[0].key)
+      for word in words.read(term) { lexicon.term_words.add(word.key) }
     }
 
     match ruling {
@@ -64,7 +64,7 @@ pub fn Lexicon.pieces(self, text: Str, written: [Word]) -> List<Piece> {
 
 fn Lexicon.piece_at(self, text: Str, written: [Word], first: Size) -> Piece {
   word = written[first]
-  if @phrase_starts.has(word.key) {
+  if @term_words.has(word.key) {
     for last in reverse first..min(first + terms.max_words, written.size) {
       if terms.key_in(text, written[first..last + 1]) is some(key) and @names.has(key) {
         return Piece { first, last, image: @resolve(key) }
@@ -86,13 +86,9 @@ pub fn Lexicon.images(self, text: Str) -> Map<Text, Text> {
   var found = Map<Text, Text>()
   for piece in @pieces(text, written) {
     if piece.image is some(key) {
-      _ = found.get_or_insert_by(key, () => @spelling(key, text, written[piece.first]))
+      _ = found.get_or_insert_by(key, () => @name(key) else written[piece.first].spelling_in(text))
     }
   }
 
   found
-}
-
-pub fn Lexicon.spelling(self, key: Str, text: Str, word: Word) -> Text {
-  @name(key) else words.spelling(text[word.span.start..word.span.end])
 }

@@ -712,3 +712,163 @@ test "a deleted dream is in no file, even one that an earlier crash left" with s
     })
   })
 }
+
+const journal_a = "2026-12-01: Mom fed a heron.\n\n2026-12-02: Mom, my mother, had a piano.\n\n"
+  + "2027-01-05: My mother sold the piano.\n\n2027-01-06: A heron slept.\n\n"
+
+const journal_b = "2027-01-02: A black dog sat by the well.\n\n"
+  + "2027-01-03: Two Black\ndogs ran to New York.\n\n"
+  + "2027-01-04: The sky was black. Dogs fell down a well.\n\n"
+  + "2027-01-05: A dog barked in New York.\n\n"
+
+// The names that `town` lists in a new sitting, in alphabetical order.
+fn landmarks() -> List<Text> {
+  shown = run_command(arguments, input: "town").stdout
+  var names = List<Text>()
+  for line in shown.lines().filter(line => line.starts_with("  ")) {
+    for name in (line.cut(':').1 else line).split(',') { names.push(name.trim()) }
+  }
+
+  names.sorted()
+}
+
+// The numbers of the entries that landing shows, newest first.
+fn entries_at(name: Str) -> List<Int> {
+  sitting("land on {name}").split_text("Entry ").filter_map(piece => piece.cut(',').0.to_int())
+}
+
+test "a join makes one landmark of two, until it's restored" with scenarios {
+  with_tool(() => {
+    _ = sitting(journal_a)
+    tour = "town\nswim\nswim\nswim\nswim\nmap\njournal\nrulings"
+    before = sitting(tour)
+    expect landmarks() == ["Heron", "Mom", "Mother", "Piano"] and before.contains("sunk: Mom")
+    expect sitting("join mother to mom").contains(
+      "Ruling saved: join mother to mom Mom shakes off the mist. Mother dissolves, leaving no trace."
+    )
+
+    shown = sitting("rulings\nswim to mom\npiano\nmom\nheron")
+    expect shown.contains("help.) join mother to mom You lean")
+    expect shown.contains("joins Mom to Piano and is paved with 2 dreams")
+    expect shown.contains("joins Mom to Heron and is paved with 1 dream")
+    expect shown.contains("Mom and Piano have drifted together.")
+    expect shown.contains("You wrote “My mother sold the piano” (5 January 2027).")
+    expect landmarks() == ["Heron", "Mom", "Piano"] and entries_at("mom") == [3, 2, 1]
+
+    expect sitting("restore mother").contains("Ruling removed: join mother to mom Mother rises")
+    expect sitting(tour) == before and before.ends_with("no question for you yet.")
+  })
+}
+
+test "a banished term stays out of the town, even in a later dream" with scenarios {
+  with_tool(() => {
+    _ = sitting(journal_a)
+    expect sitting("BANISH Pianos").contains("Ruling saved: banish Pianos Piano dissolves")
+    expect sitting("mom\nmother").contains("above Mom-Mother Lane")
+    expect sitting("read 3").contains("5 January 2027 | My mother sold the piano. You wake.")
+    expect sitting("today: A piano burned.\n\n").contains("entry 5, 6 January 2027. You wake.")
+    shown = sitting("restore piano\npiano")
+    expect shown.contains("Piano rises") and shown.contains("built from 3 dreams")
+  })
+}
+
+test "a ruling that's refused changes nothing, and joins chain" with scenarios {
+  with_tool(() => {
+    _ = sitting("{journal_a}join mother to mom")
+    saved = read_file("j/journal.json")
+    for (line, reason) in [
+      ("join mom to mother", "would lead back to itself"),
+      ("join heron to herons", "would lead back to itself"),
+      ("banish mother", "already has a ruling (join mother to mom)"),
+      ("name unicorn", "unicorn occurs in no entry"),
+      ("join piano to unicorn", "unicorn occurs in no entry"),
+      ("restore mom", "mom has no ruling of its own"),
+    ] {
+      expect sitting(line).contains("{reason}, so nothing has changed. You wake.")
+      expect read_file("j/journal.json") == saved
+    }
+
+    expect sitting("join mom to heron\nheron").contains("built from 4 dreams")
+    expect landmarks() == ["Heron", "Piano"]
+    _ = sitting("banish heron")
+    expect landmarks() == ["Piano"]
+  })
+}
+
+test "a phrase or a common word can be named" with scenarios {
+  with_tool(() => {
+    _ = sitting(journal_b)
+    expect landmarks() == ["Black", "Dog", "York"]
+    expect sitting("name black dog").contains("Black Dog rises from the water. Black dissolves")
+    expect entries_at("dog") == [4, 3] and sitting("dog").contains("A street runs to York")
+    expect sitting("name well").contains("Well rises") and entries_at("well") == [3, 1]
+    expect sitting("name new york").contains("New York rises from the water. York dissolves")
+  })
+}
+
+test "a banished phrase takes its words with it" with scenarios {
+  with_tool(() => {
+    _ = sitting("{journal_b}banish black dog")
+    expect landmarks() == ["Dog", "York"] and entries_at("dog") == [4, 3]
+  })
+}
+
+test "overlapping phrases can all be named" with scenarios {
+  with_tool(() => {
+    _ = sitting("2027-01-04: The high school bus sank.\n\n2027-01-05: A high school bus flew.")
+    _ = sitting("name school bus")
+    expect landmarks() == ["High", "School Bus"]
+    _ = sitting("name high school")
+    expect landmarks() == ["Bus", "High School"]
+    _ = sitting("name high school bus")
+    expect landmarks() == ["High School Bus"]
+    expect run_command(arguments, input: "rulings").stdout
+      .contains("\n\nname school bus\nname high school\nname high school bus\n\n")
+  })
+}
+
+test "a ruling goes with the last entry that has its term" with scenarios {
+  with_tool(() => {
+    expect sitting("{journal_b}name black dog\ndelete 1\nyes\nrulings")
+      .contains("Entry 1 is deleted. Black Dog dissolves, leaving no trace. name black dog You")
+    shown = sitting("delete 2\nyes\nrulings")
+    expect shown.contains("now in no entry: name black dog") and shown.contains("are no rulings.")
+    expect sitting("rulings").contains("There are no rulings.")
+    expect not (read_file("j/journal.json") else "black dog").contains("black dog")
+  })
+}
+
+test "inside a dream, a ruling is just text" with scenarios {
+  with_tool(() => {
+    _ = sitting(journal_a)
+    (typed, saved) = each(
+      ("Name tags were everywhere.\n", "Name tags were everywhere. | "),
+      ("today: ", ""),
+      ("today:\n\n", ""),
+    )
+    expect sitting("{typed}banish piano\n\nread 5\nrulings")
+      .contains("Entry 5, 6 January 2027 | {saved}banish piano There are no rulings.")
+  })
+}
+
+test "a dream that's held in the air waits through a ruling" with scenarios {
+  with_tool(() => {
+    _ = sitting(journal_a)
+    shown = sitting(
+      "swim\ntoday: A wolf sat down.\n\nThen it ate my coat.\n\nbanish piano\nappend\nlook\nwhat is this"
+    )
+    expect shown.contains("Piano dissolves, leaving no trace. Added to entry 5")
+    expect shown.contains("That isn't a command.")
+    expect sitting("read 5").contains("| A wolf sat down. | | Then it ate my coat. You wake.")
+  })
+}
+
+test "a ruling can take away the landmark that I've landed on, or the whole town" with scenarios {
+  with_tool(() => {
+    _ = sitting(journal_b)
+    expect sitting("land on dog\nbanish dog\nmore\nlook")
+      .contains("Dog dissolves, leaving no trace. Land somewhere first. Below you is Black")
+    expect sitting("swim\nbanish black\nbanish york\nlook\nrestore dog\nlook")
+      .contains("second dream. Ruling removed: banish dog Dog rises from the water. You lean out")
+  })
+}

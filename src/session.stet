@@ -11,8 +11,10 @@ import ./journal { Entry, Journal }
 import ./narration
 import ./news
 import ./prose
+import ./rulings { Refusal, Ruling }
 import ./storage
 import ./swimmer { Swimmer }
+import ./terms { Term }
 import ./town { Town }
 import ./view { View }
 
@@ -59,7 +61,7 @@ pub type Session {
   is_after_dream: Bool = false,  // Only blank lines have come since a dream was saved or held.
 }
   // The town that's shown is never older than the journal that was last read.
-  claim identical(@view.town, Town.of(@journal.entries))
+  claim identical(@view.town, Town.of(@journal.entries, @journal.rulings))
 
 pub type Ending = all_saved | some_unsaved
 
@@ -71,7 +73,7 @@ pub fn run(folder: Path, fixed_date: Date?) -> Ending {
   claim never uses Holding.release except [Session.settle]
 
   journal = storage.load(folder)
-  view = View.of(journal.entries, today(fixed_date))
+  view = View.of(journal.entries, today(fixed_date), journal.rulings)
   var session = Session {
     folder,
     fixed_date,
@@ -133,6 +135,9 @@ fn Session.answer(edit self, line: Line) -> Next {
     :list_entries => @list_entries()
     :read_entry(number) => if @find_entry(number) is some(entry) { print(narration.entry(entry)) }
     :delete_entry(number) => @delete_entry(number)
+    :rule(ruling) => @rule(ruling)
+    :restore(term) => @restore(term)
+    :list_rulings => @list_rulings()
     :move(move) => print(@swimmer.make(move, @view))
     :leave => return :leave
     :answer(answer) => @settle(answer)
@@ -184,14 +189,16 @@ fn Session.read_line(edit self) -> Line? {
 // Another window may have written or deleted an entry.
 fn Session.refresh(edit self) {
   claim if succeeds {
-    any storage.load(_) returned saved { @journal.entries == saved.entries }
+    any storage.load(_) returned saved {
+      @journal.entries == saved.entries and @journal.rulings == saved.rulings
+    }
   }
 
   @view.today = today(@fixed_date)
   journal = storage.load(@folder)
-  if journal.entries == @journal.entries { return }
+  if journal.entries == @journal.entries and journal.rulings == @journal.rulings { return }
 
-  rebuilt = View.of(journal.entries, @view.today)
+  rebuilt = View.of(journal.entries, @view.today, journal.rulings)
   @swimmer.follow(@view, rebuilt)
   @journal = journal
   @view = rebuilt
@@ -376,14 +383,51 @@ fn Session.delete_entry(edit self, number: Int) {
   if dates.looks_dated(reply.text) { @unread_line = reply }
   if reply.text.trim().lower_ascii() is not "yes" | "y" { return say("Entry {number} is kept.") }
 
+  var lapsed = List<Ruling>()
   outcome = storage.change(@folder, (edit journal) => {
-    if journal.remove(entry) is not none { return "is deleted" }
+    if journal.remove(entry) is some(gone) {
+      lapsed = gone
+      return "is deleted"
+    }
+
     if journal.find(number) is none { return "was already deleted" }
     "has changed since it was shown, so it's kept"
   })
 
   say("Entry {number} {outcome}.")
+  for ruling in lapsed {
+    say("A ruling goes with it, as it mentions a term that's now in no entry: {ruling}")
+  }
+
   @tell_news()
+}
+
+fn Session.rule(edit self, ruling: Ruling) {
+  storage.change(@folder, (edit journal) => journal.rule(ruling)) catch Refusal(reason) {
+    return say_refused(reason)
+  }
+
+  @confirm("Ruling saved: {ruling}")
+}
+
+fn Session.restore(edit self, term: Term) {
+  ruling = storage.change(@folder, (edit journal) => journal.restore(term)) catch Refusal(reason) {
+    return say_refused(reason)
+  }
+
+  @confirm("Ruling removed: {ruling}")
+}
+
+fn Session.confirm(edit self, done: Str) {
+  say(done)
+  @tell_news()
+}
+
+fn say_refused(reason: Refusal) { say("{reason}, so nothing has changed.") }
+
+fn Session.list_rulings(self) {
+  if @journal.rulings.is_empty() { say("There are no rulings.") }
+  for ruling in @journal.rulings { say("{ruling}") }
 }
 
 fn Session.tell_news(edit self) {

@@ -27,7 +27,8 @@ pub fn load(folder: Path) -> Journal {
 }
 
 // Reads the journal again under a lock, so that what another window has saved isn't overwritten.
-pub fn change<R>(folder: Path, apply: fn(edit Journal) -> R) -> R {
+// If `apply` fails, nothing is saved.
+pub fn change<R, E>(folder: Path, apply: fn(edit Journal) -> R fails E) -> R {
   // It only succeeds once it has saved. It saves only what it read, and reads only after locking.
   claim if succeeds { io.save_private returned _ }
   claim before io.save_private(_, _) { load returned _ }

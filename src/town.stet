@@ -6,6 +6,7 @@ import time { Date }
 import ./journal { Entry }
 import ./lexicon { Lexicon }
 import ./rulings { Ruling }
+import ./words
 
 // An entry, with the images in it.
 pub type Dream { pub readonly entry: Entry, pub readonly images: Map<Text, Text> }
@@ -27,6 +28,7 @@ pub type Town {
   pub readonly landmarks: List<Landmark>,  // In the order that they were first dreamed.
   pub readonly lexicon: Lexicon,
   places: Map<Text, Place>,
+  spellings: Map<Text, Text>,  // For the words of the rulings' terms.
 }
   claim every dream in @dreams { identical(dream.images, @lexicon.images(dream.entry.text)) }
 
@@ -98,7 +100,23 @@ pub fn Town.of(entries: [Entry], standing: [Ruling] = []) -> Town {
     }
   }
 
-  Town { dreams, landmarks, lexicon, places }
+  spellings = first_spellings(dreams, lexicon.term_words)
+  Town { dreams, landmarks, lexicon, places, spellings }
+}
+
+// This looks inside phrases too, so that naming "black dog" doesn't turn Dog into Dogs.
+fn first_spellings(dreams: [Dream], keys: Set<Text>) -> Map<Text, Text> {
+  var spellings = Map<Text, Text>()
+  for dream in dreams {
+    if spellings.size == keys.size { break }
+    for word in words.read(dream.entry.text) {
+      if word.is_image and keys.has(word.key) {
+        _ = spellings.get_or_insert_by(word.key, () => word.spelling_in(dream.entry.text))
+      }
+    }
+  }
+
+  spellings
 }
 
 fn dreams_by_date(entries: [Entry], lexicon: Lexicon) -> List<Dream> {
@@ -175,10 +193,12 @@ pub fn Town.places_in(self, dream: Size) -> List<Place> {
   @dreams[dream].images.filter_map((key, _) => @find(key))
 }
 
-// A landmark's term in a ruling, or else its word as it was spelled in its first dream.
+// A landmark's term in a ruling, or else its word as it was first spelled.
 pub fn Town.word(self, place: Place) -> Text {
   landmark = @landmarks[place]
-  @dreams[landmark.dreams[0]].images[landmark.key]
+  @lexicon.name(landmark.key)
+    else @spellings.get(landmark.key)
+    else @dreams[landmark.dreams[0]].images[landmark.key]
 }
 
 pub fn Town.entries_at(self, place: Place) -> List<Entry> {

@@ -9,6 +9,7 @@ import ./prose
 import ./quotes { Quote }
 import ./rulings { Ruling }
 import ./scenery
+import ./terms
 import ./town { Place, Street, Town }
 import ./words
 
@@ -19,8 +20,11 @@ pub fn View.of(entries: [Entry], today: Date, standing: [Ruling] = []) -> View {
   View { town: built, layout: Layout.of(built), today }
 }
 
-// The landmark that a typed word means.
-pub fn View.find(self, word: Str) -> Place? { @town.find(try words.image_key(word)) }
+// The landmark that a typed term means, or is joined to.
+pub fn View.find(self, term: Str) -> Place? {
+  if not terms.is_term(term) { return none }
+  @town.find(try @town.lexicon.resolve(terms.key(term)))
+}
 
 pub fn View.key(self, place: Place) -> Str { @town.landmarks[place].key }
 
@@ -70,7 +74,7 @@ fn View.passing_things(self, text: Str) -> List<Text> {
     }
 
     if piece.image is some(key) and @town.find(key) is none {
-      things.push(@town.lexicon.spelling(key, text, written[piece.first]))
+      things.push(@town.lexicon.name(key) else written[piece.first].spelling_in(text))
     }
   }
 

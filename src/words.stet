@@ -54,7 +54,7 @@ fn is_number_sign(take before: Str, char: Char, take after: Str) -> Bool {
 fn is_currency(char: Char) -> Bool { unicode.category(char) is :currency_symbol }
 
 // The word in lower case, without a possessive ending.
-pub fn spelling(word: Str) -> Text {
+fn spelling(word: Str) -> Text {
   unicode.nfc(unicode.lower(word)).replace("’", "'").trim_suffix("'s")
 }
 
@@ -63,6 +63,8 @@ pub data Word {
   key: Text,       // What its spellings have in common, so that "Horses" and "horse's" are one.
   is_image: Bool,  // False for a common word or a number.
 }
+
+pub fn Word.spelling_in(self, text: Str) -> Text { spelling(text[@span.start..@span.end]) }
 
 pub fn read(text: Str) -> List<Word> {
   split(text).map(span => {
@@ -81,12 +83,6 @@ fn classify(word: Str) -> (Text, Bool) {
     and plain.chars.any(char => unicode.is_letter(char))
     and not common_words.has(key)
   (key, can_be_image)
-}
-
-// Returns none for a common word or a number.
-pub fn image_key(word: Str) -> Text? {
-  (key, is_image) = classify(word)
-  if is_image { key } else { none }
 }
 
 const common_list: Str = embed "common_words.txt"

@@ -2,6 +2,11 @@ import ./lexicon { Lexicon }
 
 fn words_of(text: Str) -> List<Text> { split(text).map(span => text[span.start..span.end]) }
 
+fn image_key(word: Str) -> Text? {
+  (key, is_image) = classify(word)
+  if is_image { key } else { none }
+}
+
 test "words keep their inner apostrophes and hyphens" {
   expect words_of("'Mum’s merry-go-round'--it wasn't—here")
     == ["Mum’s", "merry-go-round", "it", "wasn't", "here"]
