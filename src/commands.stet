@@ -7,6 +7,7 @@ import ./layout { Direction }
 import ./rulings { Ruling }
 import ./swimmer { Move }
 import ./terms { Term }
+import ./view { View }
 import ./words
 
 pub type Command =
@@ -29,27 +30,34 @@ pub type Command =
 // What's to become of the oldest held dream. The date is none if it was mistyped.
 pub type Answer = keep(Date?) | append | cancel
 
-pub fn parse(line: Str, today: Date) -> Command {
+pub fn parse(line: Str, view: View) -> Command {
   text = unicode.trim(line)
-  if dates.read(text, today) is some((date, rest)) { return :dated_dream(date, rest) }
-  if parse_answer(text, today) is some(answer) { return :answer(answer) }
+  if dates.read(text, view.today) is some((date, rest)) { return :dated_dream(date, rest) }
+  if parse_answer(text, view.today) is some(answer) { return :answer(answer) }
   if dates.looks_dated(text) { return :misdated_dream(text) }
   if parse_ruling(text) is some(command) { return command }
-  parse_command(text) else if is_sentence(text, today) { :sentence(text) } else { :unknown(text) }
+  parse_command(text, view)
+    else if is_sentence(text, view) { :sentence(text) } else { :unknown(text) }
 }
 
 // A shorter line is more likely a mistyped command, unless it ends as a sentence does.
 const min_sentence_words = 3
 
-fn is_sentence(text: Str, today: Date) -> Bool {
+fn is_sentence(text: Str, view: View) -> Bool {
   unmarked = without_end_marks(text)
+
+  // A landmark's name is a command too, so "Heron." is like "Swim."
+  if unicode.words(unmarked).size < min_sentence_words and view.find(unmarked) is not none {
+    return false
+  }
+
   unicode.words(text).size >= min_sentence_words
     or (unmarked != text
-      and parse_command(unmarked) is none
-      and parse_answer(unmarked, today) is none)
+      and parse_command(unmarked, view) is none
+      and parse_answer(unmarked, view.today) is none)
 }
 
-pub fn without_end_marks(text: Str) -> Str {
+fn without_end_marks(text: Str) -> Str {
   var rest = text, end = text.size
   while rest.next_back() is some(char) and (char is '.' | '!' | '?' | '…' or char.is_space()) {
     end -= char.utf8_size()
@@ -92,10 +100,10 @@ fn parse_ruling(text: Str) -> Command? {
 
 fn parse_term(typed: [Str]) -> Term? { Term.of(typed.join(" ")) }
 
-fn parse_command(text: Str) -> Command? {
+fn parse_command(text: Str, view: View) -> Command? {
   lower = unicode.lower(text)
   typed = unicode.words(lower)
-  if parse_move(typed) is some(move) { return :move(move) }
+  if parse_move(typed, view) is some(move) { return :move(move) }
   match typed {
     [] => :nothing
     ["help" | "?"] => :help
@@ -109,7 +117,7 @@ fn parse_command(text: Str) -> Command? {
   }
 }
 
-fn parse_move(typed: [Str]) -> Move? {
+fn parse_move(typed: [Str], view: View) -> Move? {
   match typed {
     ["swim"] | ["swim", "on"] => :wander
     ["look" | "l"] => :look
@@ -120,8 +128,8 @@ fn parse_move(typed: [Str]) -> Move? {
     ["more"] => :more
     [word] => :stroke(try parse_direction(word))
     ["swim" | "go", word] if parse_direction(word) is some(direction) => :stroke(direction)
-    ["swim" | "go" | "look", ..] => :swim_to(try parse_place(typed[1..]))
-    ["land", ..] => :land_at(try parse_place(typed[1..]))
+    ["swim" | "go" | "look", ..] => :swim_to(try parse_place(typed, view))
+    ["land", ..] => :land_at(try parse_place(typed, view))
     else => none
   }
 }
@@ -130,14 +138,23 @@ fn parse_direction(word: Str) -> Direction? {
   Direction.all.first_where(direction => word == direction.name or word == direction.short)
 }
 
-// Punctuation makes it a sentence, so "Go to the attic." begins a dream.
-fn parse_place(typed: [Str]) -> Text? {
-  match typed {
-    [word] | ["to" | "at" | "on" | "the", word] | ["to" | "at" | "on", "the", word] => {
-      if words.split(word) is [span] and span.end - span.start == word.size { word } else { none }
-    }
-    else => none
+// The term after a move's verb. Punctuation makes it a sentence, so "Go to the attic." begins a
+// dream.
+fn parse_place(typed: [Str], view: View) -> Text? {
+  rest = typed[1..]
+  object = if rest is ["to" | "at" | "on", _, ..] { rest[1..] } else { rest }
+  bare = if object is ["the", _, ..] { object[1..] } else { object }
+
+  // Those little words may be part of a landmark's name, as in The End or On Ice.
+  for reading in [object, bare, rest] {
+    name = reading.join(" ")
+    if view.find(name) is not none { return name }
   }
+
+  // Only "swim to" is sure to be a move, since "Look at my hands" may begin a dream.
+  if typed is ["swim", "to", ..] { return parse_term(bare) }
+  [word] = bare else return none
+  if words.split(word) is [span] and span.end - span.start == word.size { word } else { none }
 }
 
 fn entry_number(word: Str) -> Int? { word.trim_prefix("#").parse_digits(10) }

@@ -1,15 +1,25 @@
 import ./samples { today }
 
+// A town with these landmarks.
+fn view(names: [Term] = []) -> View {
+  text = names.join(", ")
+  View.of(
+    samples.entries([(1, text[..]), (0, text[..])]),
+    today,
+    names.map(name => Ruling.name(name)),
+  )
+}
+
 test "moves can be worded in a few ways" {
-  expect parse(each("NE", "swim northeast", " go ne "), today) == :move(:stroke(:northeast))
-  expect parse(each("swim heron", "Swim to the Heron", "look at heron"), today)
+  expect parse(each("NE", "swim northeast", " go ne "), view()) == :move(:stroke(:northeast))
+  expect parse(each("swim heron", "Swim to the Heron", "look at heron"), view())
     == :move(:swim_to("heron"))
-  expect parse("land on the heron", today) == :move(:land_at("heron"))
+  expect parse("land on the heron", view()) == :move(:land_at("heron"))
 }
 
 test "a sentence that begins like a command is a sentence" {
   line = each("Swim class was canceled", "Go to the attic.", "Help me, she said", "At 3:15 I fell")
-  expect parse(line, today) == :sentence(line)
+  expect parse(line, view()) == :sentence(line)
 }
 
 const some_words: List<Str> = ["Falling", "again", "Mum’s", "teeth", "I", "ran", "夢", "Oh,"]
@@ -18,11 +28,11 @@ test "one or two words are a sentence just when they end like one" (first: u8, s
   var text = "{some_words[Int(first) % some_words.size]}"
   if second is some(choice) { text.add(" {some_words[Int(choice) % some_words.size]}") }
   for mark in [".", "!", "?", "…", "...", "?!"] {
-    expect parse("{text}{mark} ", today) == :sentence("{text}{mark}")
+    expect parse("{text}{mark} ", view()) == :sentence("{text}{mark}")
   }
 
   for mark in ["", ",", ":"] {
-    expect parse("{text}{mark}", today) == :unknown("{text}{mark}")
+    expect parse("{text}{mark}", view()) == :unknown("{text}{mark}")
   }
 }
 
@@ -41,38 +51,38 @@ test "a command with an end mark is neither a command nor a sentence" {
     "keep today",
   )
   line = "{command}{each(".", "!", "?", "…", "...")}"
-  expect parse(line, today) == :unknown(line)
+  expect parse(line, view()) == :unknown(line)
 }
 
 test "marks alone aren't a sentence" {
   line = each(".", "...", "??", "! !")
-  expect parse(line, today) == :unknown(line) and parse("?", today) == :help
+  expect parse(line, view()) == :unknown(line) and parse("?", view()) == :help
 }
 
 test "keep is an answer if something like a date follows it" {
-  expect parse(each("keep today", " KEEP  Today "), today) == :answer(:keep(today))
-  expect parse(each("Keep yesterday", "keep 2027-01-05"), today)
+  expect parse(each("keep today", " KEEP  Today "), view()) == :answer(:keep(today))
+  expect parse(each("Keep yesterday", "keep 2027-01-05"), view())
     == :answer(:keep(samples.days_ago(1)))
 
   bad = each("2027-02-30", "2027-01-O3", "2027-01-03:", "3/1", "3 January", "Monday", "yesterdy")
-  expect parse("keep {bad}", today) == :answer(:keep(none))
+  expect parse("keep {bad}", view()) == :answer(:keep(none))
 }
 
 test "a dream may begin like an answer" {
   line = each("Keep running.", "Keep the sun.", "Keep January 3 free", "Cancel the wedding")
-  expect parse(line, today) == :sentence(line)
+  expect parse(line, view()) == :sentence(line)
 }
 
 test "a date before a colon begins a dream" {
-  expect parse("2027-01-03: wake", today) == :dated_dream(samples.days_ago(3), "wake")
+  expect parse("2027-01-03: wake", view()) == :dated_dream(samples.days_ago(3), "wake")
 }
 
 test "a ruling keeps its terms as typed, and a join is split at the first to" {
-  expect parse(" NAME  Dr.  jones ", today) == :rule(:name("Dr. jones"))
-  expect parse("banish Baker St.", today) == :rule(:banish("Baker St."))
-  expect parse("Join the road TO road to Rome", today) == :rule(:join("the road", "road to Rome"))
-  expect parse("restore a big black dog", today) == :restore("a big black dog")
-  expect parse("Rulings", today) == :list_rulings
+  expect parse(" NAME  Dr.  jones ", view()) == :rule(:name("Dr. jones"))
+  expect parse("banish Baker St.", view()) == :rule(:banish("Baker St."))
+  expect parse("Join the road TO road to Rome", view()) == :rule(:join("the road", "road to Rome"))
+  expect parse("restore a big black dog", view()) == :restore("a big black dog")
+  expect parse("Rulings", view()) == :list_rulings
 }
 
 test "a line with a longer term, or with punctuation, isn't a ruling" {
@@ -87,5 +97,26 @@ test "a line with a longer term, or with punctuation, isn't a ruling" {
     "join mom to",
     "join mom to a very big black dog",
   )
-  expect parse(line, today) == :sentence(line) and parse("name", today) == :unknown("name")
+  expect parse(line, view()) == :sentence(line) and parse("name", view()) == :unknown("name")
+}
+
+test "several words make a move if they're a landmark, or follow swim to" {
+  line = "{each("swim", "go", "look", "land")} {each("", "the ", "to ", "at ", "on the ")}black dog"
+  move: Move = if line.starts_with("land") { :land_at("black dog") } else { :swim_to("black dog") }
+  expect parse(line, view(["black dog"])) == :move(move)
+  expect parse(line, view())
+    == if line.starts_with("swim to") { :move(move) } else { :sentence(line) }
+  expect parse("{line}.", view(["black dog"])) == :sentence("{line}.")
+}
+
+test "swim to takes four words, and no more" {
+  expect parse("swim to the big old black dog", view()) == :move(:swim_to("big old black dog"))
+  expect parse("swim to a big old black dog", view()) is :sentence(_)
+}
+
+test "a landmark's name may begin with a word of the move" {
+  town = view(["the end", "end", "on ice"])
+  expect parse(each("swim to the end", "go the end"), town) == :move(:swim_to("the end"))
+  expect parse("swim to end", town) == :move(:swim_to("end"))
+  expect parse(each("land on ice", "land on on ice"), town) == :move(:land_at("on ice"))
 }

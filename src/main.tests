@@ -872,3 +872,41 @@ test "a ruling can take away the landmark that I've landed on, or the whole town
       .contains("second dream. Ruling removed: banish dog Dog rises from the water. You lean out")
   })
 }
+
+test "every way of making for a landmark takes a phrase, or a term that's joined to it"
+    with scenarios {
+  with_tool(() => {
+    _ = sitting("{journal_b}name black dog\nname well\nname new york")
+    expect entries_at("black dog") == [2, 1] and entries_at("new york") == [4, 2]
+    expect sitting("black dogs\ndog").contains("never dreamed Black Dog and Dog together")
+    _ = sitting("join sky was black to black dog")
+    for term in ["black dog", "Black Dogs", "sky was black"] {
+      for way in ["", "swim to the ", "go ", "look at "] {
+        expect sitting("{way}{term}\n{way}{term}").count("Below you is Black Dog,") == 2
+      }
+
+      expect sitting("land on {term}").contains("touch down at Black Dog.")
+    }
+  })
+}
+
+test "swim to reaches a joined term's landmark, or says that there's none" with scenarios {
+  with_tool(() => {
+    _ = sitting(journal_a)
+    expect sitting("swim to old heron").contains("help.) No landmark is called old heron.")
+    shown = sitting("join mother to mom\nswim to mother")
+    expect shown.contains("Below you is Mom,") and shown.contains("built from 3 dreams")
+  })
+}
+
+test "a command wins over a bare name, and so does the rest of a dream" with scenarios {
+  with_tool(() => {
+    dream = "today: Rulings, name tags, May 1984, Baker St.\n\n"
+    _ = sitting("{dream}{dream}name name tags\nname may 1984\nname baker st")
+    expect sitting("rulings").contains("help.) name name tags name may 1984")
+    expect sitting("name tags").contains("Ruling saved: name tags")
+    expect sitting("swim to rulings\ngo name tags\nmay 1984\nBaker St.").count("Below you is") == 4
+    expect sitting("The calendar said\nMay 1984\n\nappend\nread 3")
+      .contains("| The calendar said | | May 1984 You wake.")
+  })
+}

@@ -113,7 +113,7 @@ fn Session.print_unsaved(self) {
 
   // If the journal has failed, another dream's first line may have been read already.
   line = @unread_line else return
-  draft = match commands.parse(line.text, @view.today) {
+  draft = match commands.parse(line.text, @view) {
     :dated_dream(date, text) => Draft { heading: :dated(date), text }
     :misdated_dream(text) => Draft { heading: :mistyped, text }
     :sentence(text) => Draft { heading: :undated, text }
@@ -126,7 +126,7 @@ fn Session.print_unsaved(self) {
 type Next = stay | leave
 
 fn Session.answer(edit self, line: Line) -> Next {
-  command = commands.parse(line.text, @view.today)
+  command = commands.parse(line.text, @view)
   is_after_dream = @is_after_dream
   if command is not :nothing { @is_after_dream = false }
   match command {
@@ -144,9 +144,12 @@ fn Session.answer(edit self, line: Line) -> Next {
     :dated_dream(date, _) if line.is_garbled => @write_garbled_dream(:dated(date))
     :misdated_dream(_) if line.is_garbled => @write_garbled_dream(:mistyped)
     :dated_dream(date, start) => @write_dream(:dated(date), start, is_date_alone: start.is_empty())
+
+    // A landmark may be called May 1984, but that line may also be the rest of a dream.
+    :misdated_dream(name) if not is_after_dream and @view.find(name) is not none => @swim_to(name)
     :misdated_dream(start) => @write_dream(:mistyped, start, is_date_alone: dates.is_alone(start))
-    :sentence(start) if @begins_dream(start, is_after_dream) => @write_dream(:undated, start)
-    :unknown(word) if @view.find(word) is not none => print(@swimmer.make(:swim_to(word), @view))
+    :sentence(name) | :unknown(name) if @view.find(name) is not none => @swim_to(name)
+    :sentence(start) if @swimmer.spot() is none or is_after_dream => @write_dream(:undated, start)
     :sentence(_) | :unknown(_) => {
       say("That isn't a command. Type help, or put today: before it if it's a dream.")
       @ask_for_an_answer()
@@ -157,11 +160,7 @@ fn Session.answer(edit self, line: Line) -> Next {
   :stay
 }
 
-// A landmark's name is a command too, so "Heron." is like "Swim."
-fn Session.begins_dream(self, sentence: Str, is_after_dream: Bool) -> Bool {
-  (@swimmer.spot() is none or is_after_dream)
-    and @view.find(commands.without_end_marks(sentence)) is none
-}
+fn Session.swim_to(edit self, name: Str) { print(@swimmer.make(:swim_to(name), @view)) }
 
 fn say(text: Str) { print(prose.wrap(text)) }
 
@@ -354,7 +353,7 @@ fn Session.read_dream(edit self, start: Str, is_date_alone: Bool) -> Text? {
     is_next = text.lower_ascii() is "swim" | "wake" | "quit" or dates.looks_dated(text)
 
     // What passed for a date may have been all of the dream, as "May 1984." can be.
-    if is_next or (awaits_words and commands.parse(text, @view.today) is :answer(_)) {
+    if is_next or (awaits_words and commands.parse(text, @view) is :answer(_)) {
       @unread_line = line
       break
     }
