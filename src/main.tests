@@ -910,3 +910,75 @@ test "a command wins over a bare name, and so does the rest of a dream" with sce
       .contains("| The calendar said | | May 1984 You wake.")
   })
 }
+
+test "a crash leaves the old rulings and entries, or the new ones" with scenarios {
+  with_tool(() => {
+    _ = sitting("today: A heron.\n\ntoday: A piano.\n\nbanish heron")
+    check_all_or_nothing(arguments, input: each("name piano", "restore heron", "delete 1\nyes"))
+  })
+}
+
+test "a ruling or a restoring that's confirmed outlasts a crash or a power cut" with scenarios {
+  with_tool(() => {
+    _ = sitting("today: A heron, a piano.\n\nbanish heron")
+    shown = simulate(() => run_command(arguments, input: "name piano\nrestore heron")).stdout
+    power_loss()
+    kept = sitting("rulings\njournal")
+    expect kept.contains("| A heron, a piano.")
+    if shown.contains("Ruling saved") { expect kept.contains("name piano") }
+    if shown.contains("Ruling removed") { expect not kept.contains("banish heron") }
+  })
+}
+
+test "a ruling that can't be saved isn't confirmed, and held dreams are printed back"
+    with scenarios {
+  with_tool(() => {
+    _ = sitting("today: A heron, a piano.\n\nbanish heron")
+    set_disk_fault(:full)
+    outcome = run_command(arguments, input: "3/1: A fox.\n\n{each("name piano", "restore heron")}")
+    expect outcome.exit_code == 1 and outcome.stderr.starts_with("dreamtown: ")
+    expect not outcome.stdout.contains("Ruling") and outcome.stdout.ends_with("| 3/1: A fox.\n")
+  })
+}
+
+test "two windows that rule at once lose nothing, and break no rule between them" with scenarios {
+  (first, second, standing) = each(
+    ("name heron", "banish piano", 2),
+    ("name heron", "banish heron", 1),
+    ("join heron to piano", "join piano to heron", 1),
+    ("delete 1\nyes", "name heron", 0),
+    ("name heron", "delete 1\nyes", 0),
+  )
+  with_tool(() => {
+    _ = sitting("today: A heron.\n\ntoday: A piano.")
+    windows = [start_command(arguments), start_command(arguments)]
+    windows[0].type_text("{first}\nwake\n")
+    windows[1].type_text("{second}\nwake\n")
+    for window in windows { expect window.wait_for_exit(1m) == 0 }
+    shown = sitting("rulings")
+    expect ["name ", "banish ", "join "].sum(verb => shown.count(verb)) == standing
+  })
+}
+
+test "a ruling in one window changes the town in another" with scenarios {
+  with_tool(() => {
+    _ = sitting(two_herons)
+    window = start_command(arguments)
+    expect becomes_true(1s, () => window.stdout().contains("What did you dream"))
+    _ = sitting("banish heron")
+    window.type_text("swim\nwake\n")
+    expect window.wait_for_exit(1m) == 0 and window.stdout().contains("only open water")
+  })
+}
+
+test "a journal with a damaged ruling is reported and left alone" with scenarios {
+  with_tool(() => {
+    _ = sitting("today: A heron.")
+    damaged =
+      `{"rulings": [@]}`.replace("@", each(`{"name": ""}`, `{"name": "a, b"}`, `{"ban": "a"}`))
+    write_file("j/journal.json", damaged)
+    outcome = run_command(arguments, input: "today: A stork.")
+    expect outcome.exit_code == 1 and outcome.stderr.contains("was left as it is")
+    expect read_file("j/journal.json") == damaged
+  })
+}

@@ -403,7 +403,7 @@ fn Session.delete_entry(edit self, number: Int) {
 
 fn Session.rule(edit self, ruling: Ruling) {
   storage.change(@folder, (edit journal) => journal.rule(ruling)) catch Refusal(reason) {
-    return say_refused(reason)
+    return @refuse(reason)
   }
 
   @confirm("Ruling saved: {ruling}")
@@ -411,7 +411,7 @@ fn Session.rule(edit self, ruling: Ruling) {
 
 fn Session.restore(edit self, term: Term) {
   ruling = storage.change(@folder, (edit journal) => journal.restore(term)) catch Refusal(reason) {
-    return say_refused(reason)
+    return @refuse(reason)
   }
 
   @confirm("Ruling removed: {ruling}")
@@ -422,7 +422,12 @@ fn Session.confirm(edit self, done: Str) {
   @tell_news()
 }
 
-fn say_refused(reason: Refusal) { say("{reason}, so nothing has changed.") }
+fn Session.refuse(self, reason: Refusal) {
+  // If the same command failed earlier at its last step, it looks done, but a power cut would undo
+  // it.
+  storage.sync(@folder)
+  say("{reason}, so nothing has changed.")
+}
 
 fn Session.list_rulings(self) {
   if @journal.rulings.is_empty() { say("There are no rulings.") }
