@@ -1,0 +1,177 @@
+// Checks generated histories of dreams, rulings and deletions against a plain model, which calls
+// none of the program.
+import ./journal { Journal }
+import ./samples
+import ./view { View }
+
+// There are few words, so that phrases often overlap. "Well" is a common one.
+type Noun = black | dog | well
+
+table Gap | text: Str | is_close: Bool {
+  space   | " "       | true
+  spaces  | "  "      | true
+  line    | "\n"      | true
+  comma   | ", "      | false
+  blank   | "\n\n"    | false
+}
+
+data Written { gap: Gap, noun: Noun, is_plural: Bool }
+type Page = List<Written> where it.size <= 8
+type Phrase = List<Noun> where 1 <= it.size <= 4
+type Verdict = name | banish | join(Phrase)
+data Rule { term: Phrase, verdict: Verdict }
+type Step = write(Page) | rule(Rule) | restore(Phrase) | delete_oldest
+
+data Model { pages: List<Page> = [], rules: List<Rule> = [] }
+
+fn Rule.phrases(self) -> List<Phrase> {
+  if @verdict is :join(target) { [@term, target] } else { [@term] }
+}
+
+fn begins_with(rest: [Written], phrase: Phrase) -> Bool {
+  phrase.size <= rest.size
+    and every at, noun in phrase { rest[at].noun == noun and (at == 0 or rest[at].gap.is_close) }
+}
+
+fn is_founded(pages: [Page], rule: Rule) -> Bool {
+  rule.phrases().all(phrase => pages.any(page => {
+    any at in 0..page.size { begins_with(page[at..], phrase) }
+  }))
+}
+
+fn Model.verdict(self, term: Phrase) -> Verdict? {
+  @rules.first_where(rule => rule.term == term)?.verdict
+}
+
+fn Model.leads_to(self, from: Phrase, to: Phrase) -> Bool {
+  from == to or (@verdict(from) is some(:join(next)) and @leads_to(next, to))
+}
+
+fn Model.counts_for(self, term: Phrase) -> Phrase? {
+  match @verdict(term) {
+    some(:banish) => none
+    some(:join(target)) => @counts_for(target)
+    else => term
+  }
+}
+
+fn Model.make(edit self, step: Step) {
+  match step {
+    :write(page) => @pages.push(page)
+    :rule(rule) => {
+      is_loop = rule.verdict is :join(target) and @leads_to(target, rule.term)
+      if @verdict(rule.term) is none and is_founded(@pages, rule) and not is_loop {
+        @rules.push(rule)
+      }
+    }
+    :restore(term) => @rules.retain(rule => rule.term != term)
+    :delete_oldest => if not @pages.is_empty() {
+      _ = @pages.remove(0)
+      @rules = @rules.filter(rule => is_founded(@pages, rule))
+    }
+  }
+}
+
+// Each image in a page, with the words that first count for it.
+fn Model.images(self, page: Page) -> Map<Text, Text> {
+  mentioned = @rules.flat_map(rule => rule.phrases())
+  var found = Map<Text, Text>(), at = 0
+  while at < page.size {
+    ruled = mentioned.filter(phrase => begins_with(page[at..], phrase))
+    phrase: Phrase = ruled.max_by(rival => rival.size) else [page[at].noun]
+    is_common = ruled.is_empty() and page[at].noun is :well
+    if @counts_for(phrase) is some(image) and not is_common {
+      occurrence = text_of(page[at..at + phrase.size])
+      _ = found.get_or_insert(typed(image), occurrence.trim_prefix(page[at].gap.text))
+    }
+
+    at += phrase.size
+  }
+
+  found
+}
+
+fn text_of(page: [Written]) -> Text {
+  page
+    .map(word => "{word.gap.text}{word.noun.name}{if word.is_plural { "S" } else { "" }}")
+    .join("")
+}
+
+fn typed(phrase: Phrase) -> Term { phrase.map(noun => noun.name).join(" ") }
+
+fn Rule.ruling(self) -> Ruling {
+  match @verdict {
+    :name => :name(typed(@term))
+    :banish => :banish(typed(@term))
+    :join(target) => :join(typed(@term), typed(target))
+  }
+}
+
+fn apply(edit journal: Journal, step: Step) {
+  match step {
+    :write(page) => _ = journal.add(samples.today, text_of(page))
+    :rule(rule) => journal.rule(rule.ruling())
+    :restore(term) => _ = journal.restore(typed(term))
+    :delete_oldest => if journal.entries.first() is some(oldest) { _ = journal.remove(oldest) }
+  }
+}
+
+fn expect_same_town(journal: Journal, model: Model) {
+  view = View.of(journal.entries, samples.today, journal.rulings)
+  images = model.pages.map(page => model.images(page))
+  recurring =
+    images.flat_map(found => found.keys()).filter(key => images.count(found => found.has(key)) >= 2)
+  expect view.town.landmarks.size == Set.of(recurring).size
+  for key in Set.of(recurring) {
+    place = view.find(key) else panic("{key} recurs")
+    for at, found in images {
+      expect view.town.landmarks[place].dreams.has(at) == found.has(key)
+      if found.get(key) is some(occurrence) {
+        expect "{view.quote(place, at)}".contains(occurrence.replace("\n", " "))
+      }
+    }
+  }
+}
+
+fn expect_as_modeled(steps: [Step]) {
+  var journal = Journal.new(), model = Model {}
+  for step in steps {
+    model.make(step)
+    apply(edit journal, step) catch Refusal(_) {}
+    expect journal.entries.map(entry => entry.text) == model.pages.map(page => text_of(page))
+    expect journal.rulings == model.rules.map(rule => rule.ruling())
+    expect_same_town(journal, model)
+  }
+}
+
+test "after any history, the rulings, landmarks and quotations are the model's" (
+  pages: List<Page>,
+  steps: List<Step>,
+) {
+  expect_as_modeled(pages.first_items(6).map(page => Step.write(page)) + steps.first_items(30))
+}
+
+// Drawn terms often occur nowhere, so drawn histories seldom have many rulings at once.
+test "and so they are when every term is taken from a dream" (
+  words: [Written; 8],
+  other: Page,
+  choices: List<(u8, u8, u8)>,
+) {
+  page: Page = copy words[..]
+  var steps: List<Step> = [:write(page), :write(page), :write(other)]
+  for (term, kind, target) in choices.first_items(10) {
+    verdict: Verdict = match kind % 4 {
+      0 => :name
+      1 => :banish
+      else => :join(taken_from(page, target))
+    }
+
+    steps.push(:rule(Rule { term: taken_from(page, term), verdict }))
+  }
+
+  expect_as_modeled(steps + [:restore(taken_from(page, 0)), :delete_oldest, :delete_oldest])
+}
+
+fn taken_from(page: Page, choice: Int) -> Phrase {
+  page[choice % page.size..].first_items(1 + choice / page.size % 4).map(word => word.noun)
+}
