@@ -2,7 +2,8 @@
 """Runs every command of the built program, $PROGRAM, on thirty years of dreams and on huge entries.
 
 Each quotation that it prints is looked up in the entries of its date. It also pastes in a dream of
-very many paragraphs, each of which has to be appended or printed back.
+very many paragraphs, each of which has to be appended or printed back. Each journal is visited with
+no rulings, and with two thousand.
 """
 import collections, datetime, itertools, json, os, random, re, subprocess, time
 
@@ -18,13 +19,14 @@ def sentence():
     return "The " + " the ".join(rng.choices(vocabulary, cum_weights=weights, k=6)) + "."
 
 
-def visit(name, dreams):
+def visit(name, dreams, rulings=()):
     os.mkdir(name, 0o700)
     entries = [{"number": n, "date": str(d), "text": t} for n, (d, t) in enumerate(dreams, 1)]
     with open(f"{name}/journal.json", "w") as file:
-        json.dump({"entries": entries, "next_number": len(entries) + 1}, file)
+        json.dump({"entries": entries, "next_number": len(entries) + 1, "rulings": rulings}, file)
 
-    lines = ["today: Hm.", "", *COMMANDS, f"delete {len(entries) + 1}", "yes", "wake"]
+    ruled = ["name hm", "restore hm", "banish oh", "join hm to oh my", "swim to oh my", "rulings"]
+    lines = ["today: Hm, oh my.", "", *COMMANDS, *ruled, f"delete {len(entries) + 1}", "yes", "wake"]
     started = time.monotonic()
     printed = subprocess.run(
         [os.environ["PROGRAM"], "--journal", name, "--today", str(TODAY)],
@@ -40,6 +42,21 @@ def visit(name, dreams):
     for phrase, date in quotations:
         assert any(phrase in text for text in written[date]), (phrase, date)
     assert "is deleted." in printed and "have drifted together." in " ".join(printed.split())
+    assert printed.count("Ruling saved") == 3 and printed.count("A ruling goes with it") == 2
+    with open(f"{name}/journal.json") as file:
+        saved = json.load(file)
+    assert saved["entries"] == entries and saved["rulings"] == list(rulings)
+
+
+def rulings_for(text):
+    """A thousand named phrases, five hundred banished words, and a chain of five hundred joins."""
+    phrases = list(dict.fromkeys(re.findall(r"\w+ the \w+", text)))
+    words = rng.sample(list(dict.fromkeys(re.findall(r"\w{6}", text))), 1001)
+    return (
+        [{"name": phrase} for phrase in rng.sample(phrases, 1000)]
+        + [{"banish": word} for word in words[:500]]
+        + [{"join": [a, b]} for a, b in zip(words[500:], words[501:])]
+    )
 
 
 def paste(paragraphs, appended):
@@ -64,7 +81,10 @@ def days_ago(days):
     return TODAY - datetime.timedelta(days)
 
 
-visit("decades", [(days_ago(n), " ".join(sentence() for _ in range(5))) for n in range(11000)])
+decades = [(days_ago(n), " ".join(sentence() for _ in range(5))) for n in range(11000)]
+visit("decades", decades)
 essay = " ".join(sentence() for _ in range(1000))
 visit("essays", [(days_ago(1), essay), (days_ago(0), essay)])
 paste([sentence(), essay, *(sentence() for _ in range(20000))], appended=100)
+visit("ruled-decades", decades, rulings_for(" ".join(text for _, text in decades)))
+visit("ruled-essays", [(days_ago(1), essay), (days_ago(0), essay)], rulings_for(essay))

@@ -7,4 +7,6 @@ journal=.local/share/dreamtown/journal.json
 
 echo 'A heron stood in the kitchen.' | "$PROGRAM" | grep 'Saved as entry 1'
 echo 'read 1' | "$PROGRAM" | grep '| A heron stood in the kitchen.'
+echo 'banish heron' | "$PROGRAM" | grep 'Ruling saved: banish heron'
+grep banish "$journal"
 ls -l "$journal" | grep '^-rw-------'
