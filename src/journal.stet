@@ -17,6 +17,33 @@ pub type Journal {
   claim every entry in @entries { entry.number < @next_number }
   claim every i in 1..@entries.size { @entries[i - 1].number < @entries[i].number }
 
+  // No change leaves a ruling on a term that's in no entry, or two on one term. These aren't tested
+  // as the journal is read, so that editing an entry by hand can't make it unreadable.
+  claim every method except [append] {
+    if are_founded(old @entries, old @rulings) { are_founded(@entries, @rulings) }
+  }
+  claim every method {
+    if are_distinct(old @rulings) { are_distinct(@rulings) }
+  }
+
+spec fn occurs(entries: [Entry], key: Str) -> Bool {
+  any entry in entries { terms.all_in(entry.text).has(key) }
+}
+
+spec fn is_founded(entries: [Entry], ruling: Ruling) -> Bool {
+  every term in ruling.mentioned() { occurs(entries, terms.key(term)) }
+}
+
+spec fn are_founded(entries: [Entry], standing: [Ruling]) -> Bool {
+  every ruling in standing { is_founded(entries, ruling) }
+}
+
+spec fn are_distinct(standing: [Ruling]) -> Bool {
+  every j in 0..standing.size {
+    every i in 0..j { standing[i].key() != standing[j].key() }
+  }
+}
+
 pub Journal is Json { is_saved = true }
 
 pub fn Journal.new() -> Journal { Journal {} }
@@ -39,11 +66,25 @@ pub fn Journal.remove(edit self, shown: Entry) -> List<Ruling>? {
   claim every entry in old @entries { entry == shown or @entries.has(entry) }
   claim @next_number == old @next_number
 
+  // Just the rulings that have lost a term go.
+  claim match result {
+    some(gone) => @rulings == (old @rulings).filter(ruling => is_founded(@entries, ruling))
+      and gone == (old @rulings).filter(ruling => not is_founded(@entries, ruling))
+    none => @rulings == old @rulings
+  }
+
   at = try @entries.find(shown)
   _ = @entries.remove(at)
   absent = absent_from(@entries, @rulings)
-  lapsed = @rulings.filter(ruling => first_among(absent, ruling) is not none)
-  @rulings.retain(ruling => first_among(absent, ruling) is none)
+  var kept = List<Ruling>(), lapsed = List<Ruling>()
+  for done, ruling in @rulings {
+    invariant kept == @rulings[..done].filter(other => is_founded(@entries, other))
+    invariant lapsed == @rulings[..done].filter(other => not is_founded(@entries, other))
+
+    if first_among(absent, ruling) is none { kept.push(ruling) } else { lapsed.push(ruling) }
+  }
+
+  @rulings = kept
   lapsed
 }
 
@@ -72,6 +113,14 @@ pub fn Journal.find(self, number: Int) -> Entry? {
 }
 
 pub fn Journal.rule(edit self, ruling: Ruling) {
+  claim @entries == old @entries and @next_number == old @next_number
+  claim @rulings == if succeeds { old @rulings + [ruling] } else { old @rulings }
+
+  // Only a join can be refused for another reason than these.
+  spec is_allowed = is_founded(old @entries, ruling)
+    and every other in old @rulings { other.key() != ruling.key() }
+  claim if succeeds { is_allowed } else { not is_allowed or ruling is :join(_, _) }
+
   key = ruling.key()
   if @rulings.first_where(other => other.key() == key) is some(other) {
     fail Refusal.has_ruling(other)
@@ -91,6 +140,15 @@ pub fn Journal.rule(edit self, ruling: Ruling) {
 
 // Removes a term's ruling, and returns it.
 pub fn Journal.restore(edit self, term: Term) -> Ruling {
+  claim @entries == old @entries and @next_number == old @next_number
+  claim succeeds == any ruling in old @rulings { ruling.key() == terms.key(term) }
+  claim if fails { @rulings == old @rulings }
+  claim if succeeds {
+    result.key() == terms.key(term) and any i, ruling in old @rulings {
+      ruling == result and @rulings == (old @rulings)[..i] + (old @rulings)[i + 1..]
+    }
+  }
+
   key = terms.key(term)
   at = @rulings.find_where(ruling => ruling.key() == key) else fail Refusal.has_no_ruling(term)
   @rulings.remove(at)
@@ -98,12 +156,27 @@ pub fn Journal.restore(edit self, term: Term) -> Ruling {
 
 // The keys of the terms that these rulings mention, and that occur in no entry.
 fn absent_from(entries: [Entry], standing: [Ruling]) -> Set<Text> {
+  claim every ruling in standing {
+    every term in ruling.mentioned() {
+      result.has(terms.key(term)) == not occurs(entries, terms.key(term))
+    }
+  }
+
   var absent = Set<Text>()
   for ruling in standing {
     for term in ruling.mentioned() { absent.add(terms.key(term)) }
   }
 
-  for entry in entries {
+  spec wanted = absent
+  prove every ruling in standing {
+    every term in ruling.mentioned() { wanted.has(terms.key(term)) }
+  }
+
+  for at, entry in entries {
+    invariant every key: Text {
+      absent.has(key) == (wanted.has(key) and not occurs(entries[..at], key))
+    }
+
     if absent.is_empty() { break }
     present = terms.all_in(entry.text)
     absent.retain(key => not present.has(key))

@@ -20,6 +20,11 @@ pub fn Ruling.mentioned(self) -> List<Term> {
   }
 }
 
+// Whether a ruling banishes the term with this key, or joins it to another.
+pub spec fn is_ruled_out(standing: [Ruling], key: Str) -> Bool {
+  any ruling in standing { ruling is not :name(_) and ruling.key() == key }
+}
+
 // As the writer would type it.
 pub Ruling is Shown {
   fn text(self) -> Text {

@@ -402,6 +402,8 @@ fn Session.delete_entry(edit self, number: Int) {
 }
 
 fn Session.rule(edit self, ruling: Ruling) {
+  claim before Session.confirm(_, _) { storage.change returned _ }
+
   storage.change(@folder, (edit journal) => journal.rule(ruling)) catch Refusal(reason) {
     return @refuse(reason)
   }
@@ -410,6 +412,8 @@ fn Session.rule(edit self, ruling: Ruling) {
 }
 
 fn Session.restore(edit self, term: Term) {
+  claim before Session.confirm(_, _) { storage.change returned _ }
+
   ruling = storage.change(@folder, (edit journal) => journal.restore(term)) catch Refusal(reason) {
     return @refuse(reason)
   }

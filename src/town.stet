@@ -5,7 +5,7 @@ part proofs/town
 import time { Date }
 import ./journal { Entry }
 import ./lexicon { Lexicon }
-import ./rulings { Ruling }
+import ./rulings { Ruling, is_ruled_out }
 import ./words
 
 // An entry, with the images in it.
@@ -76,6 +76,10 @@ pub fn Town.of(entries: [Entry], standing: [Ruling] = []) -> Town {
       any landmark in result.landmarks { landmark.key == key }
     }
   }
+
+  // They're read under these rulings, and no term that's banished or joined is a landmark.
+  claim identical(result.lexicon, Lexicon.of(standing))
+  claim every landmark in result.landmarks { not is_ruled_out(standing, landmark.key) }
 
   lexicon = Lexicon.of(standing)
   dreams = dreams_by_date(entries, lexicon)

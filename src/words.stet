@@ -67,6 +67,12 @@ pub data Word {
 pub fn Word.spelling_in(self, text: Str) -> Text { spelling(text[@span.start..@span.end]) }
 
 pub fn read(text: Str) -> List<Word> {
+  claim result.map(word => word.span) == split(text)
+  claim every word in result {
+    text.slice(word.span.start, word.span.end) is some(written)
+      and classify(written) == (word.key, word.is_image)
+  }
+
   split(text).map(span => {
     (key, is_image) = classify(text[span.start..span.end])
     Word { span, key, is_image }
