@@ -23,6 +23,7 @@
 
 ## Other rules
 - Words are matched by the rules of English. Case, possessives and most plurals don't matter, but tenses do. Numbers, single letters, the titles Mr, Mrs, Ms, Dr and St, and the words in src/common_words.txt aren't landmarks unless I name them, or join something to them. A common word isn't taken for a plural, so `name doe` doesn't count "does".
+- A landmark that no ruling mentions is spelled as its word first was, even inside a phrase. So `name black dog` doesn't turn Dog into Dogs.
 - A term still occurs where an overlapping phrase wins its words. So it can be ruled on, and its ruling stays.
 - `swim to` takes any term. The other ways of making for a landmark only take several words if those are a landmark, so "Go to the old house" can begin a dream. If The End and End are both landmarks, `swim to the end` is for the first.
 - A landmark's name that looks like a date, such as May 1984, begins a held dream if only blank lines separate it from a dream that was saved or held. Otherwise it makes for the landmark.

@@ -17,11 +17,12 @@ Type last night's dream, and end it with a blank line. Its first line needs thre
 | Type | To |
 |-|-|
 | `swim` | take off, or follow a street to somewhere new |
-| `swim to heron`, or just `heron` | make for a landmark |
+| `swim to heron`, or just `heron` | make for a landmark, by its name or any term that's joined to it |
 | `north`, `se`, … | take one stroke |
 | `look`, `streets`, `map`, `town` | look down again, list the streets from here, draw what's near, or list the neighborhoods |
 | `land`, then `more` | touch down, and reread the dreams that built this place |
 | `journal`, `read 3`, `delete 3` | list, read or delete entries |
+| `name`, `banish`, `join`, `restore`, `rulings` | say what counts as a landmark (see below) |
 | `wake` | leave |
 
 A town takes a few mornings to rise. To try one now, borrow a winter of somebody else's dreams:
@@ -29,14 +30,32 @@ A town takes a few mornings to rise. To try one now, borrow a winter of somebody
     out/dreamtown --journal tmp/sample --today 2027-01-06 < examples/winter.txt
     out/dreamtown --journal tmp/sample --today 2027-01-06
 
-Your own journal is journal.json in ~/.local/share/dreamtown (or under `$XDG_DATA_HOME`), which only you can read. Nothing else is saved, and the program can't use the network.
+Your own journal, with its rulings, is journal.json in ~/.local/share/dreamtown (or under `$XDG_DATA_HOME`), which only you can read. Nothing else is saved, and the program can't use the network.
+
+## Rulings
+Only you know what your images are, so you can rule on a *term*, which is one to four words. It occurs where an entry has those words in order, whatever their case, plural or possessive, with nothing between them but spaces, one line break or a title's full stop.
+
+| Type | To |
+|-|-|
+| `name black dog` | make the term an image of its own, even if its words are common |
+| `banish annoyed` | stop it from being a landmark or naming a street |
+| `join mother to mom` | count the first term as the second, which is treated as named. The line is split at its first `to` |
+| `restore mother` | remove that term's ruling |
+| `rulings` | list them, oldest first |
+
+- Rulings apply to every entry, past and future, and change none. A landmark still needs two entries, and is called by its term as you typed it in the oldest ruling that mentions it, with each word capitalized.
+- Where a phrase that a ruling mentions occurs, its words count for it alone. If such phrases overlap, the one that starts first wins, and then the longer.
+- Joins can chain, and whatever is joined to a banished term is banished too.
+- A term has one ruling at most, and a join belongs to its first term. A ruling is refused if its term has one, if it mentions a term that occurs in no entry, or if it's a join that would lead back to itself.
+- When you delete the last entry that has a term, every ruling that mentions it goes too, and you're told.
+- A command wins over a bare name, so a landmark called Name Tags needs `swim to name tags`.
 
 ## When a dream is held
 The text can't always settle a dream's morning. So a dream is held, and isn't saved yet, when:
 - its date is mistyped or in the future, or
 - it has no date, and a dream has already been saved or held in this sitting.
 
-A blank line ends a dream, so a second paragraph is held. So is a line that only looks dated, such as "May 1984 was on the calendar", with the lines after it. You're shown how the dream begins, and can answer, in capitals or not:
+A blank line ends a dream, so a second paragraph is held. So is a line that only looks dated, such as "May 1984 was on the calendar", with the lines after it. In the air, a paragraph with no date is only held if nothing but blank lines separates it from a dream that was saved or held. You're shown how the dream begins, and can answer, in capitals or not:
 
 | Type | To |
 |-|-|
@@ -48,24 +67,27 @@ Any other line is taken as usual, so you can paste in many dreams and answer aft
 
 ## Limits
 - **The first dream of a sitting is today's, unless it begins with something that's noticed as a date.** "Yesterday I was a wolf", `yesterday - a wolf` and `Christmas Eve:` aren't noticed. Nor, in any dream, is a slip that makes another real date, such as 2026 for 2027. So check the date that's shown when a dream is saved. To correct it, delete the entry and type it again.
+- **A first line that reads as a ruling needs `today:`.** "Name tags were everywhere" is a ruling, unless it has punctuation. That goes for the first line of each pasted paragraph, and for one such as "Swim to the far shore". Inside a dream, such a line is just text.
+- Rulings go by spelling and not by meaning, so `name may` counts every "may".
 - Ctrl-C, or closing the window, loses a dream that's half typed or held.
 - A word recurs when it's in two entries, and not when it's repeated in one. Only dreaming of a landmark lifts its mist, and visiting doesn't. If no two places have drifted together lately, there's no question.
-- Words are matched by spelling and short lists. "Heroes" doesn't match "hero", "he leaves" matches "a leaf", and a well, or a friend called May or Will, is never a landmark.
+- Words are matched by spelling and short lists. "Heroes" doesn't match "hero", "he leaves" matches "a leaf", and a well, or a friend called May or Will, isn't a landmark until you name it.
 - Each dream is saved before the next is read, so piping in a year of them takes a few seconds, and four years about half a minute.
 
 ## What's proved, and what's tested
 Proved, for any journal:
-- **Quotations.** A quotation's phrase is an unbroken piece of an entry, and its date is that entry's. It begins and ends where words do, and has the word that it was asked for. That the right word is asked for, that … marks where it was cut, and that the phrase and its date are printed intact, is only tested.
-- **Landmarks.** A word is a landmark exactly when two or more entries have it, and it's only one landmark. Its count of dreams is the number of those entries, and the date when it was last dreamed is the latest of theirs. It's in mist from 14 days after that, and sunk from 30.
-- **Streets.** Two landmarks have a street exactly when one entry has both of their words, and the street counts each such entry once. A landmark's list of streets has each of its streets once, and no others.
+- **Quotations.** A quotation's phrase is an unbroken piece of an entry, and its date is that entry's. It begins and ends where words do, and has a whole occurrence that counts for the image that it was asked for. That the right image is asked for, that … marks where it was cut, and that the phrase and its date are printed intact, is only tested.
+- **Landmarks.** An image is a landmark exactly when two or more entries have it, as they're read under your rulings, and it's only one landmark. Its count of dreams is the number of those entries, and the date when it was last dreamed is the latest of theirs. It's in mist from 14 days after that, and sunk from 30.
+- **Streets.** Two landmarks have a street exactly when one entry has both of their images, and the street counts each such entry once. A landmark's list of streets has each of its streets once, and no others.
 - **The question.** The pair that's chosen has shared a dream in the last two weeks, and a larger part of their dreams than before. Its counts for both periods are right, and the dream that it points to is a recent one that has both. There's no pair only if no two places have drifted together. Which pair is chosen, when several have, is only tested.
-- **Deleting.** Deleting removes the entry with that number, date and text, and keeps every other. The journal is then read again, and the landmarks and streets are built from just its entries. That it's the entry that you were shown, and that its words are left in no file, is only tested.
+- **Deleting.** Deleting removes the entry with that number, date and text, and keeps every other. The journal is then read again, and the landmarks and streets are built from just its entries and rulings. That it's the entry that you were shown, and that its words are left in no file, is only tested.
+- **Rulings.** Making or restoring a ruling changes no entry and no other ruling, and a refusal changes neither. The town is worked out from just the entries and the standing rulings, so a restored one leaves no trace. A term that's banished or joined is never a landmark. No term gets a second ruling. A ruling is only made if its terms occur, and a deletion removes just the rulings that have lost a term. That appending takes no term away, that just the joins that would loop are refused as loops, where a chain of joins ends, which of two overlapping phrases wins, that no occurrence of a phrase is missed, and what a landmark is called, is only tested.
 - **Holding.** Without an answer, a dream is only saved under the date that it began with, or under today if it has none and no dream has been saved or held in the sitting. It's never saved under a mistyped or future date. Once a dream has been read to its end, it's saved or held, even if the save fails. `keep` only saves the oldest held dream's text, under the date that you gave. A dream stays held until a save succeeds or you cancel it. That a good date or answer is acted on, and that held dreams are printed back, is only tested.
 - **Appending.** The entry keeps its number, its date and all of its old text, and the new paragraph follows that. No other entry changes. That it's the entry of the dream just before is only tested, against a model of generated sittings.
 - **Saving.** A change to the journal takes the lock, reads and then saves, and only succeeds if the save did. Nothing else writes a file. What's in the saved file, that the lock is held throughout, and that "Saved" is said only afterward are only tested, through crashes, power cuts, a failing disk and two windows at once.
 
 The proofs stop in two places:
 - **They stop short of the printed text.** Tests read the names, counts, dates and quotations back from what's printed, and the lines from the map, and compare them with a plain model of generated journals.
-- **They take an entry's words and date as given.** Words are proved to be in order and never empty, but where they're split, matching plurals and leaving out common words are only tested. So are reading a typed date or answer, and telling which lines belong to a dream.
+- **They take an entry's words and date as given.** Words are proved to be in order and never empty, but where they're split, matching plurals, leaving out common words and where a term occurs are only tested. So are reading a typed date, answer or ruling, and telling which lines belong to a dream.
 
 Neighborhoods, the layout, street names and swimming are only tested. The proofs don't rule out a crash. A journal's numbering is checked each time that it's read. A test also runs the built program on thirty years of dreams.

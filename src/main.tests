@@ -982,3 +982,11 @@ test "a journal with a damaged ruling is reported and left alone" with scenarios
     expect read_file("j/journal.json") == damaged
   })
 }
+
+test "help explains rulings, and their limits" with scenarios {
+  with_tool(() => {
+    shown = sitting("help")
+    expect shown.contains("join mother to mom") and shown.contains(`name may counts every "may"`)
+    expect shown.contains("reads as a ruling, put today: before it")
+  })
+}

@@ -35,6 +35,17 @@ const help = """
     delete 3          delete entry 3, and all that stood on it alone
     wake              leave, with a question to take along
 
+  Rulings say what counts as a landmark. A term is one to four words:
+
+    name black dog       make a term an image of its own, even a common word
+    banish annoyed       stop it from being a landmark or naming a street
+    join mother to mom   count the first term as the second
+    restore mother       remove that term's ruling
+    rulings              list your rulings
+
+  They go by spelling, so name may counts every "may". If a dream's first line
+  reads as a ruling, put today: before it.
+
   A dream is held, and isn't saved yet, if its date is mistyped or in the
   future, or if it has no date and follows another. Answer for the oldest:
 
