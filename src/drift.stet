@@ -128,6 +128,7 @@ fn strongest_in(town: Town, dream: Size, today: Date) -> Drift? {
   places = town.places_in(dream)
   var best: Drift? = none
   for at, first in places {
+    // Until a pair is found, none of those that were tried has drifted.
     invariant if best is none {
       every i in 0..at {
         every j in i + 1..places.size { not has_drifted(town, places[i], places[j], today) }

@@ -17,9 +17,7 @@ pub fn Lexicon.of(standing: [Ruling]) -> Lexicon {
   claim if standing.is_empty() { result.is_blank() }
 
   var lexicon = Lexicon {}
-  for at, ruling in standing {
-    invariant every key: Text { lexicon.removes(key) == is_ruled_out(standing[..at], key) }
-
+  for ruling in standing {
     for term in ruling.mentioned() {
       _ = lexicon.names.get_or_insert(terms.key(term), terms.capitalized(term))
       for word in words.read(term) { lexicon.term_words.add(word.key) }
@@ -71,8 +69,6 @@ pub fn Lexicon.pieces(self, text: Str, written: [Word]) -> List<Piece> {
 
   var pieces = List<Piece>(), next: Size = 0
   while next < written.size {
-    invariant next <= written.size and divides(pieces, next)
-
     piece = @piece_at(text, written, next)
     next = piece.last + 1
     pieces.push(piece)

@@ -90,6 +90,7 @@ pub fn Town.of(entries: [Entry], standing: [Ruling] = []) -> Town {
 
   var landmarks = List<Landmark>(), places = Map<Text, Place>()
   for key, listed in index {
+    // Each image so far that's in two dreams has become a landmark.
     invariant every done, its_dreams in index {
       _rest.has(done) or its_dreams.size < 2 or any landmark in landmarks { landmark.key == done }
     }
