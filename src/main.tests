@@ -912,6 +912,7 @@ test "a command wins over a bare name, and so does the rest of a dream" with sce
 }
 
 test "a crash leaves the old rulings and entries, or the new ones" with scenarios {
+  set_time_limit(120s)
   with_tool(() => {
     _ = sitting("today: A heron.\n\ntoday: A piano.\n\nbanish heron")
     check_all_or_nothing(arguments, input: each("name piano", "restore heron", "delete 1\nyes"))
