@@ -1,9 +1,8 @@
 # Notes
 
 ## Open questions
-- **Is the apostrophe of "parents' house" part of its word?** We say yes, since a possessive doesn't matter. So an apostrophe after an s doesn't break a phrase or stop a line from being a ruling, even if it closes a quotation.
-- **Does "as typed" keep my capitals?** We say yes, so that `name NYC` gives NYC. So `name BLACK DOG` gives BLACK DOG.
-- **In the air, does `keep` or `append` leave a dream "just saved"?** We say no, since the answer is a line between that dream and the next. So a sentence after it isn't a command, as before.
+- **What becomes of a ruling when a fix takes away the last of its term?** We say that it goes and I'm told, as with a deletion, since rule 12 has to hold. So fixing the last "hreon" removes `join hreon to heron`, and fixing it back doesn't bring the ruling back.
+- **Can the word to fix be typed with its mark, as in `fix 3 parnets' to parents'` or `fix 3 Mr. to Mrs.`?** We say no, since the marks around a word stay. It's refused with that reason, and begins no dream.
 
 ## Rules that must always hold
 1. Every quotation is my own words, word for word, with the date of the entry that it came from.
@@ -20,27 +19,33 @@
 12. No saved ruling mentions a term that occurs in no entry.
 13. A term has one ruling at most, and no join leads back to itself.
 14. A ruling or a restoring that was confirmed is kept as safely and privately as a dream, and one that was refused changes nothing.
+15. A fix keeps the entry's number, its date and the rest of its text, and touches no other entry.
+16. A fix that I'm told is saved is never lost, and one that's refused changes nothing.
 
 ## Other rules
 - Words are matched by the rules of English. Case, possessives and most plurals don't matter, but tenses do. Numbers, single letters, the titles Mr, Mrs, Ms, Dr and St, and the words in src/common_words.txt aren't landmarks unless I name them, or join something to them. A common word isn't taken for a plural, so `name doe` doesn't count "does".
+- In a term, an apostrophe after an s is part of its word, as in "parents' house". So it doesn't break a phrase or stop a line from being a ruling, even if it closes a quotation.
+- A landmark's name keeps the capitals that I typed in its ruling, so `name NYC` gives NYC, and `name BLACK DOG` gives BLACK DOG.
 - A landmark that no ruling mentions is spelled as its word first was, even inside a phrase. So `name black dog` doesn't turn Dog into Dogs.
 - A term still occurs where an overlapping phrase wins its words. So it can be ruled on, and its ruling stays.
 - `swim to` takes any term. The other ways of making for a landmark only take several words if those are a landmark, so "Go to the old house" can begin a dream. If The End and End are both landmarks, `swim to the end` is for the first.
 - A landmark's name that looks like a date, such as May 1984, begins a held dream if only blank lines separate it from a dream that was saved or held. Otherwise it makes for the landmark.
-- If the journal is edited by hand so that joins form a loop, their terms count for nothing until one is restored. A ruling whose term was edited away goes at the next deletion.
+- If the journal is edited by hand so that joins form a loop, their terms count for nothing until one is restored. A ruling whose term was edited away goes at the next deletion or fix.
 - A landmark is in mist once it hasn't been dreamed for 14 days, and sunk at 30. A sunk one shows no phrases from the air, but can still be landed on.
 - Closeness is the share of the dreams with either of two landmarks that have both. A landmark's neighborhood has its closest companion, and any other whose closeness is 60% or more. So a new entry can move landmarks.
 - Two places have drifted together if they were closer in the last 14 days, counting today, than before that. The pair comes from the newest dream that has one.
 - A street is named for an image from the first dream that its ends shared, and one that isn't a landmark if it can be. That may be a named phrase, but never one word of it.
 - A quotation that stops in the middle of a clause has … there, even at the end of a line. A title's full stop doesn't end a sentence, even in "down Baker St. Then". A number is quoted with its sign, as in -5, $5 or 50%. Runs of spaces are shown as one, a line break inside a quoted term as a space, and control characters as �, but the file keeps them.
 - The map draws only the streets between landmarks that are next to each other.
-- Before takeoff, a line of three or more words that isn't a command begins a dream. So does a line of one or two words that ends in `.`, `!`, `?` or `…`, unless it's a command but for those marks. That exception covers `Swim.`, `Look out!` and a landmark's name, but not the commands for rulings, so `Name tags.` begins a dream. In the air, such a line begins a held dream if only blank lines separate it from a dream that was saved or held, and otherwise isn't a command.
+- Before takeoff, a line of three or more words that isn't a command begins a dream. So does a line of one or two words that ends in `.`, `!`, `?` or `…`, unless it's a command but for those marks. That exception covers `Swim.`, `Look out!` and a landmark's name, but not the commands for rulings, so `Name tags.` begins a dream. In the air, such a line begins a held dream if only blank lines separate it from a dream that was saved or held, and otherwise isn't a command, even just after `keep` or `append`.
 - A dream ends at a blank line, at the end of the input, at a line that's just `swim`, `wake` or `quit`, or at one that begins with a date, even a mistyped one. Blank lines are skipped between a date that's alone on its line, even a mistyped one, and the dream's first words. An answer in place of those words is still an answer. A line that's just `cancel` drops the dream that's being typed, and not a held one. A dream that's dropped in that way doesn't make the next one wait.
 - A morning may have several entries, and each is its own dream.
-- `append` is refused if the dream before was canceled while I typed it or had no words, or if its entry has changed on disk since this sitting saved it. It never reaches back to an earlier sitting.
+- `append` is refused if the dream before was canceled while I typed it or had no words, or if its entry has changed on disk since this sitting saved it. A fix in this sitting doesn't stop it, but one in another window does. It never reaches back to an earlier sitting.
 - `keep` is only an answer if all that follows it looks like a date, and has no end mark. So "Keep running." begins a dream.
 - A date is mistyped if the dream begins with something like one, but not with `today:`, `yesterday:` or a real date such as `2027-01-03:`. That covers `2027-01-O3:`, `3 January 2027:`, `Monday:`, `a week ago:`, `yesterdy:`, and a date with no colon. Such words can still begin a dream, after `today:`.
 - A line that isn't UTF-8 is left out, and the program says so and prints it back. If it began with a date, the rest of its dream keeps that date, and a later dream with no date is held.
 - Deleting asks first, and an entry's number is never used again. An entry that has changed on disk since it was shown is kept. A dated line in place of the answer keeps the entry, and begins a dream. Any other line but yes just keeps it.
+- A fix splits words as the town does, so -5 is one word, and 3.5 and 10:30 are two each. Its word has to match character for character, so ' doesn't match ’. What goes in is a term, so it may be "Dr. Jones" or "my parents'", and any other punctuation means that the line isn't a fix. The entry's number may be typed as #3.
+- If I've landed, any change to the journal, even a fix, puts me back in the air.
 - The end of the input counts as leaving.
 - If the journal can't be read or saved, the program prints back each dream that it has read and not saved, says why and exits with 1. It reads no more input. It never overwrites a damaged journal.
