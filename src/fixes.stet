@@ -1,0 +1,25 @@
+// Corrects a mistyped word in an entry's text.
+import ./terms { Term }
+import ./words { Span }
+
+// In the entry with this number, each `wrong` is to become `right`.
+pub data Fix { number: Int, wrong: Text, right: Term }
+
+// Where the wrong word stands whole, and spelled just so.
+pub fn Fix.places_in(self, text: Str) -> List<Span> {
+  words.split(text).filter(span => text[span.start..span.end] == @wrong)
+}
+
+pub fn Fix.applied_to(self, text: Str) -> Text { around(text, @places_in(text)).join(@right) }
+
+// The text before, between and after these places.
+fn around(text: Str, places: [Span]) -> List<Text> {
+  var rest = List<Text>(), done: Size = 0
+  for place in places {
+    rest.push(text[done..place.start])
+    done = place.end
+  }
+
+  rest.push(text[done..])
+  rest
+}
