@@ -23,3 +23,15 @@ fn around(text: Str, places: [Span]) -> List<Text> {
   rest.push(text[done..])
   rest
 }
+
+pub type FixRefusal = no_entry(number: Text) | no_word(number: Int, word: Text) | same_text
+
+pub FixRefusal is Shown {
+  fn text(self) -> Text {
+    match self {
+      :no_entry(number) => "There's no entry {number}"
+      :no_word(number, word) => "The word {word} isn't in entry {number}, spelled just that way"
+      :same_text => "The text would stay the same"
+    }
+  }
+}

@@ -2,6 +2,7 @@
 // afresh.
 import json { Json }
 import time { Date }
+import ./fixes { Fix, FixRefusal }
 import ./lexicon { Lexicon }
 import ./rulings { Refusal, Ruling }
 import ./terms { Term }
@@ -75,15 +76,7 @@ pub fn Journal.remove(edit self, shown: Entry) -> List<Ruling>? {
 
   at = try @entries.find(shown)
   _ = @entries.remove(at)
-  absent = absent_from(@entries, @rulings)
-  var kept = List<Ruling>(), lapsed = List<Ruling>()
-  for done, ruling in @rulings {
-    invariant kept == @rulings[..done].filter(other => is_founded(@entries, other))
-    invariant lapsed == @rulings[..done].filter(other => not is_founded(@entries, other))
-
-    if first_among(absent, ruling) is none { kept.push(ruling) } else { lapsed.push(ruling) }
-  }
-
+  (kept, lapsed) = sift(@entries, @rulings)
   @rulings = kept
   lapsed
 }
@@ -106,6 +99,23 @@ pub fn Journal.append(edit self, saved: Entry, paragraph: Str) -> Entry? {
   at = try @entries.find(saved)
   @entries[at].text = saved.text + "\n\n" + paragraph
   @entries[at]
+}
+
+// An entry before and after a fix, how many places changed, and the rulings that went.
+pub data Fixed { was: Entry, now: Entry, places: Size, lapsed: List<Ruling> }
+
+pub fn Journal.fix(edit self, fix: Fix) -> Fixed {
+  at = @entries.find_where(entry => entry.number == fix.number)
+    else fail FixRefusal.no_entry("{fix.number}")
+  was = @entries[at]
+  places = fix.places_in(was.text).size
+  if places == 0 { fail FixRefusal.no_word(fix.number, fix.wrong) }
+  if fix.right == fix.wrong { fail FixRefusal.same_text }
+
+  @entries[at].text = fix.applied_to(was.text)
+  (kept, lapsed) = sift(@entries, @rulings)
+  @rulings = kept
+  Fixed { was, now: @entries[at], places, lapsed }
 }
 
 pub fn Journal.find(self, number: Int) -> Entry? {
@@ -152,6 +162,20 @@ pub fn Journal.restore(edit self, term: Term) -> Ruling {
   key = terms.key(term)
   at = @rulings.find_where(ruling => ruling.key() == key) else fail Refusal.has_no_ruling(term)
   @rulings.remove(at)
+}
+
+// The rulings whose terms all occur in these entries, and then the others.
+fn sift(entries: [Entry], standing: [Ruling]) -> (List<Ruling>, List<Ruling>) {
+  absent = absent_from(entries, standing)
+  var kept = List<Ruling>(), lapsed = List<Ruling>()
+  for done, ruling in standing {
+    invariant kept == standing[..done].filter(other => is_founded(entries, other))
+    invariant lapsed == standing[..done].filter(other => not is_founded(entries, other))
+
+    if first_among(absent, ruling) is none { kept.push(ruling) } else { lapsed.push(ruling) }
+  }
+
+  (kept, lapsed)
 }
 
 // The keys of the terms that these rulings mention, and that occur in no entry.

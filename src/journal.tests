@@ -36,3 +36,27 @@ test "a deletion takes every ruling that mentions a term that's gone, and no oth
   expect journal.remove(journal.entries[0]) == [:join("hat", "secret"), :banish("secret")]
   expect journal.rulings == [:name("black dog"), :banish("dog")]
 }
+
+test "a fix changes one entry's text, and nothing else" {
+  var journal = ruled(["A hreon.", "A hreon, a hreon.", "A hreon."], [:banish("hreon")])
+  expect journal.fix(Fix { number: 2, wrong: "hreon", right: "heron" }).places == 2
+  expect journal == ruled(["A hreon.", "A heron, a heron.", "A hreon."], [:banish("hreon")])
+}
+
+test "a fix that's refused says why, and changes nothing" {
+  before = ruled(["A hreon.", "A coat."], [:name("hreon")])
+  var journal = copy before
+  expect journal.fix(Fix { number: 3, wrong: "hreon", right: "heron" }) fails :no_entry("3")
+  expect journal.fix(Fix { number: 2, wrong: "hreon", right: "heron" }) fails :no_word(2, "hreon")
+  expect journal.fix(Fix { number: 2, wrong: "coat", right: "coat" }) fails :same_text
+  expect journal == before
+}
+
+test "a fix takes every ruling that mentions a term that's gone, even by parting its words" {
+  var journal =
+    ruled(["A black dog, a hat."], [:join("hat", "black dog"), :banish("dog"), :name("black dog")])
+  expect journal.fix(Fix { number: 1, wrong: "dog", right: "Dogs" }).lapsed.is_empty()
+  expect journal.fix(Fix { number: 1, wrong: "Dogs", right: "old dog" }).lapsed
+    == [:join("hat", "black dog"), :name("black dog")]
+  expect journal.rulings == [:banish("dog")]
+}

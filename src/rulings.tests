@@ -1,5 +1,6 @@
-// Checks generated histories of dreams, rulings and deletions against a plain model, which calls
-// none of the program.
+// Checks generated histories of dreams, rulings, fixes and deletions against a plain model, which
+// calls none of the program.
+import ./fixes { Fix, FixRefusal }
 import ./journal { Journal }
 import ./samples
 import ./view { View }
@@ -20,9 +21,10 @@ type Page = List<Written> where it.size <= 8
 type Phrase = List<Noun> where 1 <= it.size <= 4
 type Verdict = name | banish | join(Phrase)
 data Rule { term: Phrase, verdict: Verdict }
-type Step = write(Page) | rule(Rule) | restore(Phrase) | delete_oldest
+type Step = write(Page) | rule(Rule) | restore(Phrase) | delete_oldest | fix_newest(Noun, Phrase)
 
-data Model { pages: List<Page> = [], rules: List<Rule> = [] }
+// A fix can make a page longer than any that's drawn.
+data Model { pages: List<List<Written>> = [], rules: List<Rule> = [] }
 
 fn Rule.phrases(self) -> List<Phrase> {
   if @verdict is :join(target) { [@term, target] } else { [@term] }
@@ -33,7 +35,7 @@ fn begins_with(rest: [Written], phrase: Phrase) -> Bool {
     and every at, noun in phrase { rest[at].noun == noun and (at == 0 or rest[at].gap.is_close) }
 }
 
-fn is_founded(pages: [Page], rule: Rule) -> Bool {
+fn is_founded(pages: [List<Written>], rule: Rule) -> Bool {
   rule.phrases().all(phrase => pages.any(page => {
     any at in 0..page.size { begins_with(page[at..], phrase) }
   }))
@@ -69,11 +71,22 @@ fn Model.make(edit self, step: Step) {
       _ = @pages.remove(0)
       @rules = @rules.filter(rule => is_founded(@pages, rule))
     }
+    :fix_newest(wrong, right) => if @pages.pop() is some(page) {
+      @pages.push(page.flat_map(word => word.fixed(wrong, right)))
+      @rules = @rules.filter(rule => is_founded(@pages, rule))
+    }
   }
 }
 
+fn Written.fixed(self, wrong: Noun, right: Phrase) -> List<Written> {
+  if @noun != wrong or @is_plural { return [self] }
+  var put = right.map(noun => Written { gap: :space, noun, is_plural: false })
+  put[0].gap = @gap
+  put
+}
+
 // Each image in a page, with the words that first count for it.
-fn Model.images(self, page: Page) -> Map<Text, Text> {
+fn Model.images(self, page: [Written]) -> Map<Text, Text> {
   mentioned = @rules.flat_map(rule => rule.phrases())
   var found = Map<Text, Text>(), at = 0
   while at < page.size {
@@ -113,6 +126,9 @@ fn apply(edit journal: Journal, step: Step) {
     :rule(rule) => journal.rule(rule.ruling())
     :restore(term) => _ = journal.restore(typed(term))
     :delete_oldest => if journal.entries.first() is some(oldest) { _ = journal.remove(oldest) }
+    :fix_newest(wrong, right) => if journal.entries.last() is some(newest) {
+      _ = journal.fix(Fix { number: newest.number, wrong: wrong.name, right: typed(right) })
+    }
   }
 }
 
@@ -137,7 +153,7 @@ fn expect_as_modeled(steps: [Step]) {
   var journal = Journal.new(), model = Model {}
   for step in steps {
     model.make(step)
-    apply(edit journal, step) catch Refusal(_) {}
+    (apply(edit journal, step) catch Refusal(_) {}) catch FixRefusal(_) {}
     expect journal.entries.map(entry => entry.text) == model.pages.map(page => text_of(page))
     expect journal.rulings == model.rules.map(rule => rule.ruling())
     expect_same_town(journal, model)
@@ -156,6 +172,7 @@ test "and so they are when every term is taken from a dream" (
   words: [Written; 8],
   other: Page,
   choices: List<(u8, u8, u8)>,
+  right: Phrase,
 ) {
   page: Page = copy words[..]
   var steps: List<Step> = [:write(page), :write(page), :write(other)]
@@ -170,6 +187,11 @@ test "and so they are when every term is taken from a dream" (
   }
 
   expect_as_modeled(steps + [:restore(taken_from(page, 0)), :delete_oldest, :delete_oldest])
+
+  // Here the fix is to the last copy of that dream.
+  expect_as_modeled(
+    steps + [:write(page), :delete_oldest, :delete_oldest, :fix_newest(page[3].noun, right)]
+  )
 }
 
 fn taken_from(page: Page, choice: Int) -> Phrase {
