@@ -3,6 +3,7 @@
 import time { Date }
 import unicode
 import ./dates
+import ./fixes { Fix, FixRefusal }
 import ./layout { Direction }
 import ./rulings { Ruling }
 import ./swimmer { Move }
@@ -16,6 +17,8 @@ pub type Command =
   | list_entries
   | read_entry(Int)
   | delete_entry(Int)
+  | fix(Fix)
+  | impossible_fix(FixRefusal)
   | rule(Ruling)
   | restore(Term)
   | list_rulings
@@ -36,6 +39,7 @@ pub fn parse(line: Str, view: View) -> Command {
   if parse_answer(text, view.today) is some(answer) { return :answer(answer) }
   if dates.looks_dated(text) { return :misdated_dream(text) }
   if parse_ruling(text) is some(command) { return command }
+  if parse_fix(text) is some(command) { return command }
   parse_command(text, view)
     else if is_sentence(text, view) { :sentence(text) } else { :unknown(text) }
 }
@@ -96,6 +100,23 @@ fn parse_ruling(text: Str) -> Command? {
     "rulings" if rest.is_empty() => :list_rulings
     else => none
   }
+}
+
+// A line that has the form of a fix never begins a dream, even if no journal could allow it.
+fn parse_fix(text: Str) -> Command? {
+  typed = unicode.words(text)
+  [verb, entry, wrong, to, ..] = typed else return none
+  if not verb.equals_no_case_ascii("fix") or not to.equals_no_case_ascii("to") { return none }
+  digits = entry.trim_prefix("#")
+  if digits.is_empty() or not digits.bytes.all(byte => byte.is_digit()) { return none }
+  [word] = words.split(try Term.of(wrong)) else return none
+  right = try parse_term(typed[4..])
+
+  number = entry_number(entry) else return :impossible_fix(:no_entry(digits))
+
+  // A term of one word may end in a mark, as "Dr." and "parents'" do.
+  if word.end < wrong.size { return :impossible_fix(:has_mark(wrong[..word.end])) }
+  :fix(Fix { number, wrong, right })
 }
 
 fn parse_term(typed: [Str]) -> Term? { Term.of(typed.join(" ")) }

@@ -120,3 +120,37 @@ test "a landmark's name may begin with a word of the move" {
   expect parse("swim to end", town) == :move(:swim_to("end"))
   expect parse(each("land on ice", "land on on ice"), town) == :move(:land_at("on ice"))
 }
+
+test "a fix keeps its words as typed, with single spaces" {
+  expect parse(
+    each("fix 3 Cat to Dr. mcKay's parents'", " FIX  #3 Cat\tTo Dr.  mcKay's parents' "),
+    view(),
+  ) == :fix(Fix { number: 3, wrong: "Cat", right: "Dr. mcKay's parents'" })
+  expect parse("fix 1 TO to to and fro again", view())
+    == :fix(Fix { number: 1, wrong: "TO", right: "to and fro again" })
+}
+
+test "a fix isn't taken for a date" {
+  expect parse(
+    each("fix 3 Jan to January 2027", "fix 2027 1 to 3", "fix 1 Mondy to Monday"),
+    view(),
+  ) is :fix(_)
+}
+
+test "a line that's only like a fix is a sentence" {
+  line = each(
+    "Fix the shelf to the wall",
+    "Fix 2 shelves to the wall.",
+    "fix 2 shelves to the old kitchen wall again",
+    "fix 2 old shelves to it",
+    "fix 2 'hreon' to heron",
+    "fix 2 Dr.Who to heron",
+    "fix 2 hreon to",
+    "fix 2 to heron",
+    "fix 2 hreon as heron",
+    "fix -2 hreon to heron",
+    "fix # hreon to heron",
+    "fix entry 2 hreon to heron",
+  )
+  expect parse(line, view()) == :sentence(line) and parse("fix 2", view()) == :unknown("fix 2")
+}

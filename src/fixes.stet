@@ -24,7 +24,11 @@ fn around(text: Str, places: [Span]) -> List<Text> {
   rest
 }
 
-pub type FixRefusal = no_entry(number: Text) | no_word(number: Int, word: Text) | same_text
+pub type FixRefusal =
+  | no_entry(number: Text)
+  | no_word(number: Int, word: Text)
+  | same_text
+  | has_mark(bare_word: Text)
 
 pub FixRefusal is Shown {
   fn text(self) -> Text {
@@ -32,6 +36,7 @@ pub FixRefusal is Shown {
       :no_entry(number) => "There's no entry {number}"
       :no_word(number, word) => "The word {word} isn't in entry {number}, spelled just that way"
       :same_text => "The text would stay the same"
+      :has_mark(word) => "Marks stay where they are, and {word} has to be typed without its mark"
     }
   }
 }

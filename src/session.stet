@@ -6,6 +6,7 @@ import unicode
 import zone
 import ./commands { Answer }
 import ./dates
+import ./fixes { Fix, FixRefusal }
 import ./holding { Draft, Heading, Held, Holding }
 import ./journal { Entry, Journal }
 import ./narration
@@ -146,6 +147,8 @@ fn Session.answer(edit self, line: Line) -> Next {
     :list_entries => @list_entries()
     :read_entry(number) => if @find_entry(number) is some(entry) { print(narration.entry(entry)) }
     :delete_entry(number) => @delete_entry(number)
+    :fix(fix) => @fix(fix)
+    :impossible_fix(reason) => @refuse(reason)
     :rule(ruling) => @rule(ruling)
     :restore(term) => @restore(term)
     :list_rulings => @list_rulings()
@@ -405,10 +408,24 @@ fn Session.delete_entry(edit self, number: Int) {
   })
 
   say("Entry {number} {outcome}.")
+  say_lapsed(lapsed)
+  @tell_news()
+}
+
+fn say_lapsed(lapsed: [Ruling]) {
   for ruling in lapsed {
     say("A ruling goes with it, as it mentions a term that's now in no entry: {ruling}")
   }
+}
 
+fn Session.fix(edit self, fix: Fix) {
+  fixed = storage.change(@folder, (edit journal) => journal.fix(fix)) catch FixRefusal(reason) {
+    return @refuse(reason)
+  }
+
+  say("Fix saved: {fixed.places.with_noun("place", "places")} changed.")
+  print(narration.entry(fixed.now))
+  say_lapsed(fixed.lapsed)
   @tell_news()
 }
 
@@ -437,7 +454,7 @@ fn Session.confirm(edit self, done: Str) {
   @tell_news()
 }
 
-fn Session.refuse(self, reason: Refusal) {
+fn Session.refuse(self, reason: any Shown) {
   // If the same command failed earlier at its last step, it looks done, but a power cut would undo
   // it.
   storage.sync(@folder)
