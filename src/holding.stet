@@ -29,8 +29,8 @@ pub type Holding {
   claim if @queue.size > 0 or @latest is some(:saved(_)) { @has_dreamed }
   claim every method { @has_dreamed or not old @has_dreamed }
 
-  // Only `release` lets go of a dream.
-  claim every method except [release] {
+  // Only `release` lets go of a dream, and only it and `note_fixed` change one.
+  claim every method except [release, note_fixed] {
     @queue.size >= (old @queue).size
       and every at in 0..(old @queue).size { @queue[at] == (old @queue)[at] }
   }
@@ -49,6 +49,24 @@ pub fn Holding.morning(self, heading: Heading, today: Date) -> Date? {
 pub fn Holding.note_saved(edit self, entry: Entry) {
   @latest = :saved(entry)
   @has_dreamed = true
+}
+
+// A fix in this sitting mustn't stop a paragraph from being appended to its entry.
+pub fn Holding.note_fixed(edit self, was: Entry, now: Entry) {
+  // Every dream goes on waiting, and just those that followed this entry follow the fixed one.
+  claim @queue.size == (old @queue).size
+  claim every at in 0..@queue.size {
+    held = (old @queue)[at]
+    @queue[at].draft == held.draft
+      and @queue[at].previous
+        == if held.previous == :saved(was) { :saved(now) } else { held.previous }
+  }
+
+  for at in 0..@queue.size {
+    if @queue[at].previous == :saved(was) { @queue[at].previous = :saved(now) }
+  }
+
+  if @latest == :saved(was) { @latest = :saved(now) }
 }
 
 // A dream that's empty, or canceled as it's typed, doesn't make the next one wait.

@@ -467,7 +467,7 @@ test "append follows the dream before, whatever became of that one" with scenari
   expect_as_modeled(
     typed + [
       each(:keep(1), :append, :cancel),
-      each(:delete_newest, :undated, :append),
+      each(:delete_newest, :undated, :append, :fix_each),
       :append,
       :append,
     ]
@@ -1096,5 +1096,25 @@ test "a ruling goes when its term is fixed away" with scenarios {
       .contains("now in no entry: join hreon to heron You wake.")
     expect sitting("rulings").contains("help.) banish coat You wake.")
     expect not (read_file("j/journal.json") else "hreon").contains("hreon")
+  })
+}
+
+test "a paragraph can be appended to an entry that I've just fixed" with scenarios {
+  with_tool(() => {
+    (fix, paragraph) = ("fix 1 wlof to wolf\n", "The wlof left.\n\n")
+    _ = sitting("today: A wlof sat.\n\n{each(fix + paragraph, paragraph + fix)}append")
+    expect sitting("journal").contains("| A wolf sat. | | The wlof left. You wake.")
+  })
+}
+
+test "my fix doesn't hide from append that another window changed the entry" with scenarios {
+  with_tool(() => {
+    window = start_command(arguments)
+    window.type_text(fox_dream)
+    expect becomes_true(1s, () => window.stdout().contains("Which morning"))
+    _ = sitting("fix 1 fox to wolf")
+    window.type_text("fix 1 sat to lay\nappend\nwake\n")
+    expect window.wait_for_exit(1m) == 1 and window.stdout().contains("Entry 1 has changed on disk")
+    expect sitting("journal").contains("| A wolf lay down. You wake.")
   })
 }

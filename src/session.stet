@@ -423,6 +423,7 @@ fn Session.fix(edit self, fix: Fix) {
     return @refuse(reason)
   }
 
+  @held.note_fixed(fixed.was, fixed.now)
   say("Fix saved: {fixed.places.with_noun("place", "places")} changed.")
   print(narration.entry(fixed.now))
   say_lapsed(fixed.lapsed)

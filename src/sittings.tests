@@ -15,6 +15,7 @@ pub type Step =
   | append
   | cancel
   | delete_newest
+  | fix_each
 
 type Fate = held | dropped | canceled_while_typing | in_entry(Int)
 data Dream { text: Text, printed_date: Text, fate: Fate }
@@ -49,6 +50,10 @@ fn Model.make(edit self, step: Step) {
     :delete_newest => if @pages.find_last_where(page => not page.is_deleted) is some(at) {
       @input.add("delete {at + 1}\nyes\n")
       @pages[at].is_deleted = true
+    }
+    :fix_each => for at in 0..@pages.size {
+      @input.add("fix {at + 1} Wolf to Old Wolf\n")
+      @pages[at].text = @pages[at].text.replace("Wolf", "Old Wolf")
     }
   }
 }
