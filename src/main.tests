@@ -1118,3 +1118,60 @@ test "my fix doesn't hide from append that another window changed the entry" wit
     expect sitting("journal").contains("| A wolf lay down. You wake.")
   })
 }
+
+test "a crash while fixing leaves the old entry and rulings, or the new ones" with scenarios {
+  set_time_limit(120s)
+  with_tool(() => {
+    _ = sitting("today: A hreon.\n\ntoday: A piano.\n\nbanish hreon")
+    check_all_or_nothing(arguments, input: "fix 1 hreon to heron")
+  })
+}
+
+test "a fix that's said to be saved outlasts a crash or a power cut" with scenarios {
+  with_tool(() => {
+    _ = sitting("today: A hreon.")
+    shown = simulate(() => run_command(arguments, input: "fix 1 hreon to heron")).stdout
+    power_loss()
+    kept = sitting("journal")
+    expect kept.contains("| A heron.")
+      or (kept.contains("| A hreon.") and not shown.contains("Fix saved"))
+  })
+}
+
+test "a fix that can't be saved isn't confirmed, and held dreams are printed back" with scenarios {
+  with_tool(() => {
+    _ = sitting("today: A hreon.")
+    set_disk_fault(:full)
+    outcome = run_command(arguments, input: "3/1: A fox.\n\nfix 1 hreon to heron")
+    expect outcome.exit_code == 1 and outcome.stderr.starts_with("dreamtown: ")
+    expect not outcome.stdout.contains("Fix saved") and outcome.stdout.ends_with("| 3/1: A fox.\n")
+  })
+}
+
+test "a fix and another window's change at once both take effect" with scenarios {
+  (other, expected) = each(
+    ("fix 1 paino to piano", "| A heron, a piano."),
+    ("today: A stork.", "| A heron, a paino. Entry 2, 6 January 2027 | A stork."),
+    ("name hreon", "| A heron, a paino."),
+  )
+  with_tool(() => {
+    _ = sitting("today: A hreon, a paino.")
+    windows = [start_command(arguments), start_command(arguments)]
+    lines = each(["fix 1 hreon to heron", other], [other, "fix 1 hreon to heron"])
+    for at, line in lines { windows[at].type_text("{line}\nwake\n") }
+    for window in windows { expect window.wait_for_exit(1m) == 0 }
+    expect sitting("journal\nrulings").contains("{expected} There are no rulings.")
+  })
+}
+
+test "an entry that's fixed in another window isn't deleted unseen" with scenarios {
+  with_tool(() => {
+    _ = sitting("today: A hreon.")
+    window = start_command(arguments)
+    window.type_text("delete 1\n")
+    expect becomes_true(1s, () => window.stdout().contains("Type yes or no."))
+    _ = sitting("fix 1 hreon to heron")
+    window.type_text("yes\nread 1\nwake\n")
+    expect window.wait_for_exit(1m) == 0 and window.stdout().contains("| A heron.")
+  })
+}
