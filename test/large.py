@@ -3,7 +3,7 @@
 
 Each quotation that it prints is looked up in the entries of its date. It also pastes in a dream of
 very many paragraphs, each of which has to be appended or printed back. Each journal is visited with
-no rulings, and with two thousand.
+no rulings, and with two thousand, and then has a word fixed.
 """
 import collections, datetime, itertools, json, os, random, re, subprocess, time
 
@@ -77,6 +77,28 @@ def paste(paragraphs, appended):
     assert unwrapped == paragraphs[appended + 1:] and ended.returncode == 1
 
 
+def fix(name, number):
+    """Fixes each "the" of one entry, in a journal that has been visited."""
+    with open(f"{name}/journal.json") as file:
+        expected = json.load(file)
+    entry = expected["entries"][number - 1]
+    entry["text"], places = re.subn(r"\bthe\b", "all of the old", entry["text"])
+    text = " ".join(entry["text"] for entry in expected["entries"])
+    expected["rulings"] = [r for r in expected["rulings"] if "name" not in r or r["name"] in text]
+
+    started = time.monotonic()
+    printed = subprocess.run(
+        [os.environ["PROGRAM"], "--journal", name, "--today", str(TODAY)],
+        input=f"fix {number} the to all of the old",
+        capture_output=True, text=True, check=True, timeout=120,
+    ).stdout
+    print(f"fix {number} in {name}: {time.monotonic() - started:.1f} s")
+
+    assert f"Fix saved: {places:,} places changed." in printed
+    with open(f"{name}/journal.json") as file:
+        assert json.load(file) == expected
+
+
 def days_ago(days):
     return TODAY - datetime.timedelta(days)
 
@@ -88,3 +110,6 @@ visit("essays", [(days_ago(1), essay), (days_ago(0), essay)])
 paste([sentence(), essay, *(sentence() for _ in range(20000))], appended=100)
 visit("ruled-decades", decades, rulings_for(" ".join(text for _, text in decades)))
 visit("ruled-essays", [(days_ago(1), essay), (days_ago(0), essay)], rulings_for(essay))
+fix("ruled-decades", 11000)
+fix("ruled-essays", 1)
+fix("ruled-essays", 2)  # This parts the words of every named phrase.
