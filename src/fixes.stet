@@ -1,4 +1,6 @@
 // Corrects a mistyped word in an entry's text.
+part proofs/fixes
+
 import ./terms { Term }
 import ./words { Span }
 
@@ -7,13 +9,27 @@ pub data Fix { number: Int, wrong: Text, right: Term }
 
 // Where the wrong word stands whole, and spelled just so.
 pub fn Fix.places_in(self, text: Str) -> List<Span> {
+  claim result == words.split(text).filter(span => text.bytes[span.start..span.end] == @wrong.bytes)
+  claim words.are_apart(result, text.size)
+
   words.split(text).filter(span => text[span.start..span.end] == @wrong)
 }
 
-pub fn Fix.applied_to(self, text: Str) -> Text { around(text, @places_in(text)).join(@right) }
+pub fn Fix.applied_to(self, text: Str) -> Text {
+  // The old text and the new differ only in what stands at those places.
+  spec rest = around(text, @places_in(text))
+  claim text == rest.join(@wrong) and result == rest.join(@right)
+
+  places = @places_in(text)
+  kept = around(text, places)
+  proof rejoins(text, places, kept, @wrong, places.size)
+  kept.join(@right)
+}
 
 // The text before, between and after these places.
 fn around(text: Str, places: [Span]) -> List<Text> {
+  claim is_around(text, places, result)
+
   var rest = List<Text>(), done: Size = 0
   for place in places {
     rest.push(text[done..place.start])
@@ -22,6 +38,14 @@ fn around(text: Str, places: [Span]) -> List<Text> {
 
   rest.push(text[done..])
   rest
+}
+
+spec fn is_around(text: Str, places: [Span], rest: [Text]) -> Bool {
+  rest.size == places.size + 1 and every at, piece in rest {
+    start = if at == 0 { 0 } else { places[at - 1].end }
+    end = if at == places.size { text.size } else { places[at].start }
+    text.slice(start, end) == piece
+  }
 }
 
 pub type FixRefusal =

@@ -105,6 +105,35 @@ pub fn Journal.append(edit self, saved: Entry, paragraph: Str) -> Entry? {
 pub data Fixed { was: Entry, now: Entry, places: Size, lapsed: List<Ruling> }
 
 pub fn Journal.fix(edit self, fix: Fix) -> Fixed {
+  // It's refused just if it has nothing to change, and then nothing does.
+  claim succeeds
+    == (fix.right != fix.wrong
+      and (old self).find(fix.number) is some(entry)
+      and fix.places_in(entry.text).size > 0)
+  claim if fails { identical(self, old self) }
+
+  // Every entry keeps its number and its date, and no other entry changes at all.
+  claim @entries.size == (old @entries).size and @next_number == old @next_number
+  claim every at, was in old @entries {
+    @entries[at].number == was.number
+      and @entries[at].date == was.date
+      and (was.number == fix.number or @entries[at] == was)
+  }
+
+  // What's reported is what was done.
+  claim if succeeds {
+    (old self).find(fix.number) == result.was
+      and @find(fix.number) == result.now
+      and result.now.text == fix.applied_to(result.was.text)
+      and result.places == fix.places_in(result.was.text).size
+  }
+
+  // Just the rulings that have lost a term go.
+  claim if succeeds {
+    @rulings == (old @rulings).filter(ruling => is_founded(@entries, ruling))
+      and result.lapsed == (old @rulings).filter(ruling => not is_founded(@entries, ruling))
+  }
+
   at = @entries.find_where(entry => entry.number == fix.number)
     else fail FixRefusal.no_entry("{fix.number}")
   was = @entries[at]
@@ -166,6 +195,9 @@ pub fn Journal.restore(edit self, term: Term) -> Ruling {
 
 // The rulings whose terms all occur in these entries, and then the others.
 fn sift(entries: [Entry], standing: [Ruling]) -> (List<Ruling>, List<Ruling>) {
+  claim result.0 == standing.filter(ruling => is_founded(entries, ruling))
+  claim result.1 == standing.filter(ruling => not is_founded(entries, ruling))
+
   absent = absent_from(entries, standing)
   var kept = List<Ruling>(), lapsed = List<Ruling>()
   for done, ruling in standing {

@@ -8,7 +8,7 @@ import ./commands { Answer }
 import ./dates
 import ./fixes { Fix, FixRefusal }
 import ./holding { Draft, Heading, Held, Holding }
-import ./journal { Entry, Journal }
+import ./journal { Entry, Fixed, Journal }
 import ./narration
 import ./news
 import ./prose
@@ -82,6 +82,7 @@ pub fn run(folder: Path, fixed_date: Date?) -> Ending {
   claim never uses Journal.add except [Session.save]
   claim never uses Session.save except [Session.write_dream, Session.settle]
   claim never uses Journal.append except [Session.settle]
+  claim never uses Journal.fix except [Session.fix]
   claim never uses Holding.release except [Session.settle]
 
   journal = storage.load(folder)
@@ -419,15 +420,27 @@ fn say_lapsed(lapsed: [Ruling]) {
 }
 
 fn Session.fix(edit self, fix: Fix) {
+  claim before Journal.fix(_, made) { made == fix }
+
+  // It's only reported once it's saved, and the town is then rebuilt from the file.
+  claim before say_fixed(_) { storage.change returned _ }
+  claim if succeeds {
+    after storage.change(_, _) returned _ { Session.refresh returned _ }
+  }
+
   fixed = storage.change(@folder, (edit journal) => journal.fix(fix)) catch FixRefusal(reason) {
     return @refuse(reason)
   }
 
   @held.note_fixed(fixed.was, fixed.now)
+  say_fixed(fixed)
+  @tell_news()
+}
+
+fn say_fixed(fixed: Fixed) {
   say("Fix saved: {fixed.places.with_noun("place", "places")} changed.")
   print(narration.entry(fixed.now))
   say_lapsed(fixed.lapsed)
-  @tell_news()
 }
 
 fn Session.rule(edit self, ruling: Ruling) {
