@@ -22,6 +22,7 @@ Type last night's dream, and end it with a blank line. Its first line needs thre
 | `look`, `streets`, `map`, `town` | look down again, list the streets from here, draw what's near, or list the neighborhoods |
 | `land`, then `more` | touch down, and reread the dreams that built this place |
 | `journal`, `read 3`, `delete 3` | list, read or delete entries |
+| `fix 3 hreon to heron` | correct a mistyped word (see below) |
 | `name`, `banish`, `join`, `restore`, `rulings` | say what counts as a landmark (see below) |
 | `wake` | leave |
 
@@ -31,6 +32,16 @@ A town takes a few mornings to rise. To try one now, borrow a winter of somebody
     out/dreamtown --journal tmp/sample --today 2027-01-06
 
 Your own journal, with its rulings, is journal.json in ~/.local/share/dreamtown (or under `$XDG_DATA_HOME`), which only you can read. Nothing else is saved, and the program can't use the network.
+
+## Fixing a word
+`fix 3 hreon to heron` replaces that word wherever it stands in entry 3. It doesn't ask first. Once the fix is saved, you're told how many places changed, and shown the entry and the town's news. The town follows the fixed text at once.
+
+- The first is one whole word, spelled exactly as in the entry, capitals included. So `cat` doesn't match "Cat", "cats", "cat's" or "cat-flap".
+- The second is one to four words, and goes in as you typed it, with single spaces. `fix` and `to` may be in capitals.
+- The spaces and marks around the word stay, so leave them out. `fix 3 parnets to parents` corrects "my parnets' house".
+- A fix is refused if there's no such entry, if the word isn't in it, or if the text would stay the same.
+- If a term is in no entry afterward, every ruling that mentions it goes, and you're told.
+- It works before and after takeoff. Held dreams go on waiting, and can still be appended to the entry that you fixed.
 
 ## Rulings
 Only you know what your images are, so you can rule on a *term*, which is one to four words. It occurs where an entry has those words in order, whatever their case, plural or possessive, with nothing between them but spaces, one line break or a title's full stop.
@@ -67,7 +78,7 @@ Any other line is taken as usual, so you can paste in many dreams and answer aft
 
 ## Limits
 - **The first dream of a sitting is today's, unless it begins with something that's noticed as a date.** "Yesterday I was a wolf", `yesterday - a wolf` and `Christmas Eve:` aren't noticed. Nor, in any dream, is a slip that makes another real date, such as 2026 for 2027. So check the date that's shown when a dream is saved. To correct it, delete the entry and type it again.
-- **A first line that reads as a ruling needs `today:`.** "Name tags were everywhere" is a ruling, unless it has punctuation. That goes for the first line of each pasted paragraph, and for one such as "Swim to the far shore". Inside a dream, such a line is just text.
+- **A first line that reads as a ruling or a fix needs `today:`.** "Name tags were everywhere" is a ruling, and "Fix 2 shelves to the wall" a fix, unless it has punctuation. That goes for the first line of each pasted paragraph, and for one such as "Swim to the far shore". Inside a dream, such a line is just text.
 - Rulings go by spelling and not by meaning, so `name may` counts every "may".
 - Ctrl-C, or closing the window, loses a dream that's half typed or held.
 - A word recurs when it's in two entries, and not when it's repeated in one. Only dreaming of a landmark lifts its mist, and visiting doesn't. If no two places have drifted together lately, there's no question.
@@ -84,10 +95,11 @@ Proved, for any journal:
 - **Rulings.** Making or restoring a ruling changes no entry and no other ruling, and a refusal changes neither. The town is worked out from just the entries and the standing rulings, so a restored one leaves no trace. A term that's banished or joined is never a landmark. No term gets a second ruling. A ruling is only made if its terms occur, and a deletion removes just the rulings that have lost a term. That appending takes no term away, that just the joins that would loop are refused as loops, where a chain of joins ends, which of two overlapping phrases wins, that no occurrence of a phrase is missed, and what a landmark is called, is only tested.
 - **Holding.** Without an answer, a dream is only saved under the date that it began with, or under today if it has none and no dream has been saved or held in the sitting. It's never saved under a mistyped or future date. Once a dream has been read to its end, it's saved or held, even if the save fails. `keep` only saves the oldest held dream's text, under the date that you gave. A dream stays held until a save succeeds or you cancel it. That a good date or answer is acted on, and that held dreams are printed back, is only tested.
 - **Appending.** The entry keeps its number, its date and all of its old text, and the new paragraph follows that. No other entry changes. That it's the entry of the dream just before is only tested, against a model of generated sittings.
+- **Fixing.** The entry keeps its number and its date, and no other entry changes. Each of its words that's spelled just like the first is replaced by the second, the rest of its text stays, and the count of places is right. The journal refuses a fix just if it lacks the entry or the word, or the two are the same, and then it doesn't change. A fix removes just the rulings that have lost a term, and lets go of no held dream. It's only reported once the save has succeeded, and the journal is then read again. That it outlasts a crash or a second window is only tested.
 - **Saving.** A change to the journal takes the lock, reads and then saves, and only succeeds if the save did. Nothing else writes a file. What's in the saved file, that the lock is held throughout, and that "Saved" is said only afterward are only tested, through crashes, power cuts, a failing disk and two windows at once.
 
 The proofs stop in two places:
 - **They stop short of the printed text.** Tests read the names, counts, dates and quotations back from what's printed, and the lines from the map, and compare them with a plain model of generated journals.
-- **They take an entry's words and date as given.** Words are proved to be in order and never empty, but where they're split, matching plurals, leaving out common words and where a term occurs are only tested. So are reading a typed date, answer or ruling, and telling which lines belong to a dream.
+- **They take an entry's words and date as given.** Words are proved to be in order and never empty, but where they're split, matching plurals, leaving out common words and where a term occurs are only tested. So are reading a typed date, answer, ruling or fix, and telling which lines belong to a dream.
 
 Neighborhoods, the layout, street names and swimming are only tested. The proofs don't rule out a crash. A journal's numbering is checked each time that it's read. A test also runs the built program on thirty years of dreams.

@@ -1175,3 +1175,11 @@ test "an entry that's fixed in another window isn't deleted unseen" with scenari
     expect window.wait_for_exit(1m) == 0 and window.stdout().contains("| A heron.")
   })
 }
+
+test "help explains fixes" with scenarios {
+  with_tool(() => {
+    shown = sitting("help")
+    expect shown.contains("fix 3 hreon to heron")
+      and shown.contains("spelled exactly as in the entry")
+  })
+}

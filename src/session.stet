@@ -36,6 +36,15 @@ const help = """
     delete 3          delete entry 3, and all that stood on it alone
     wake              leave, with a question to take along
 
+  To correct a mistyped word:
+
+    fix 3 hreon to heron   replace that word wherever it stands in entry 3
+
+  The first is one whole word, spelled exactly as in the entry, capitals
+  included. The second is one to four words, and goes in as you type it. The
+  spaces and marks around the word stay. A fix is saved at once, without asking.
+  If a dream's first line reads as a fix, put today: before it.
+
   Rulings say what counts as a landmark. A term is one to four words:
 
     name black dog       make a term an image of its own, even a common word
