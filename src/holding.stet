@@ -63,7 +63,6 @@ pub fn Holding.note_fixed(edit self, was: Entry, now: Entry) {
   }
 
   for at in 0..@queue.size {
-    invariant @queue.size == (old @queue).size
     invariant every other in 0..@queue.size {
       held = (old @queue)[other]
       is_updated = other < at and held.previous == :saved(was)
