@@ -87,19 +87,24 @@ Any other line is taken as usual, so you can paste in many dreams and answer aft
 
 ## What's proved, and what's tested
 Proved, for any journal:
-- **Quotations.** A quotation's phrase is an unbroken piece of an entry, and its date is that entry's. It begins and ends where words do, and has a whole occurrence that counts for the image that it was asked for. That the right image is asked for, that … marks where it was cut, and that the phrase and its date are printed intact, is only tested.
+- **Quotations.** A quotation's phrase is an unbroken piece of an entry, and its date is that entry's. It begins and ends where words do, and includes the whole word or phrase of the image that it's about. Only tested: that it's about the landmark that it's shown with, and that … marks where it was cut.
 - **Landmarks.** An image is a landmark exactly when two or more entries have it, as they're read under your rulings, and it's only one landmark. Its count of dreams is the number of those entries, and the date when it was last dreamed is the latest of theirs. It's in mist from 14 days after that, and sunk from 30.
 - **Streets.** Two landmarks have a street exactly when one entry has both of their images, and the street counts each such entry once. A landmark's list of streets has each of its streets once, and no others.
-- **The question.** The pair that's chosen has shared a dream in the last two weeks, and a larger part of their dreams than before. Its counts for both periods are right, and the dream that it points to is a recent one that has both. There's no pair only if no two places have drifted together. Which pair is chosen, when several have, is only tested.
-- **Deleting.** Deleting removes the entry with that number, date and text, and keeps every other. The journal is then read again, and the landmarks and streets are built from just its entries and rulings. That it's the entry that you were shown, and that its words are left in no file, is only tested.
-- **Rulings.** Making or restoring a ruling changes no entry and no other ruling, and a refusal changes neither. The town is worked out from just the entries and the standing rulings, so a restored one leaves no trace. A term that's banished or joined is never a landmark. No term gets a second ruling. A ruling is only made if its terms occur, and a deletion removes just the rulings that have lost a term. That appending takes no term away, that just the joins that would loop are refused as loops, where a chain of joins ends, which of two overlapping phrases wins, that no occurrence of a phrase is missed, and what a landmark is called, is only tested.
-- **Holding.** Without an answer, a dream is only saved under the date that it began with, or under today if it has none and no dream has been saved or held in the sitting. It's never saved under a mistyped or future date. Once a dream has been read to its end, it's saved or held, even if the save fails. `keep` only saves the oldest held dream's text, under the date that you gave. A dream stays held until a save succeeds or you cancel it. That a good date or answer is acted on, and that held dreams are printed back, is only tested.
-- **Appending.** The entry keeps its number, its date and all of its old text, and the new paragraph follows that. No other entry changes. That it's the entry of the dream just before is only tested, against a model of generated sittings.
-- **Fixing.** The entry keeps its number and its date, and no other entry changes. Each of its words that's spelled just like the first is replaced by the second, the rest of its text stays, and the count of places is right. The journal refuses a fix just if it lacks the entry or the word, or the two are the same, and then it doesn't change. A fix removes just the rulings that have lost a term, and lets go of no held dream. It's only reported once the save has succeeded, and the journal is then read again. That it outlasts a crash or a second window is only tested.
-- **Saving.** A change to the journal takes the lock, reads and then saves, and only succeeds if the save did. Nothing else writes a file. What's in the saved file, that the lock is held throughout, and that "Saved" is said only afterward are only tested, through crashes, power cuts, a failing disk and two windows at once.
+- **The question.** The pair that's chosen has shared a dream in the last two weeks, and a larger part of their dreams than before. Its counts for both periods are right, and the dream that it points to is a recent one that has both. There's no pair only if no two places have drifted together. Only tested: which pair is chosen, when several have.
+- **Deleting.** Deleting removes the entry with that number, date and text, and keeps every other. The journal is then read again, and the landmarks and streets are built from just its entries and rulings. Only tested: that it's the entry that you were shown, and that its words are left in no file.
+- **Rulings.** Making or restoring a ruling changes no entry and no other ruling, and a refusal changes nothing. The town is worked out from just the entries and the standing rulings, so a restored one leaves no trace. A term that's banished, or joined to another, is never a landmark. No term gets a second ruling. A ruling is only made if its terms occur, and a deletion or a fix removes just the rulings that have lost a term. Only tested:
+  - that every occurrence of a named term counts, and which of two overlapping phrases wins
+  - that a joined term counts for the one at the end of its joins, and that just the joins that would loop are refused as loops
+  - that appending takes no term away
+  - what a landmark is called
+- **Holding.** Unless you answer for it, a dream is only saved under the date that it began with. If it has none, it's only saved under today, and only if no dream has been saved or held in the sitting. It's never saved under a future date, or one that's noticed as mistyped. Once a dream has been read to its end, it's saved or held, even if the save fails. `keep` only saves the oldest held dream's text, under the date that you gave. `keep` and `append` let go of nothing until a save has succeeded. Only tested: that a good date or answer is acted on, and that each held dream goes on waiting, through fixes and other commands, until it gets its own answer or is printed back.
+- **Appending.** The entry keeps its number, its date and all of its old text, and the new paragraph follows that. No other entry changes. Only tested: that it's the entry of the dream just before.
+- **Fixing.** The entry keeps its number and its date, and no other entry changes. The mistyped word is replaced wherever it stands, the rest of the text stays, and the count of places is right. A fix is refused just if there's no such entry, the word isn't in it or the text would stay the same, and then nothing changes. It's only reported once a save has succeeded, and the journal is then read again.
+- **Saving.** A change to the journal takes the lock, reads and then saves, and only succeeds if the save did. Nothing else writes a file. Only tested: that the lock is held throughout, and that a dream is only called saved afterward.
 
-The proofs stop in two places:
+The proofs stop in three places:
+- **They stop short of the saved file.** They say what each change does to the journal in memory. Only tests show that a command makes just that change, and that the file then has it and keeps it, through crashes, power cuts, a failing disk and two windows at once.
 - **They stop short of the printed text.** Tests read the names, counts, dates and quotations back from what's printed, and the lines from the map, and compare them with a plain model of generated journals.
-- **They take an entry's words and date as given.** Words are proved to be in order and never empty, but where they're split, matching plurals, leaving out common words and where a term occurs are only tested. So are reading a typed date, answer, ruling or fix, and telling which lines belong to a dream.
+- **They take an entry's words and date as given.** Where a word begins and ends is only tested, so it isn't proved that a fix or a quotation takes what you'd call whole words. Matching plurals, leaving out common words and finding where a term occurs are only tested too. So are reading a typed date, answer, ruling or fix, and telling which lines belong to a dream.
 
 Neighborhoods, the layout, street names and swimming are only tested. The proofs don't rule out a crash. A journal's numbering is checked each time that it's read. A test also runs the built program on thirty years of dreams.
