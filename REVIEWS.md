@@ -37,3 +37,36 @@ These aren't counted as bugs, but each was seen, and could hurt. All but the fir
 - A sitting with a fix took 0.7 s on 11,000 dreams, and 2.8 s when today's had 2,000 words. One with 200,000 places took 0.2 s.
 
 One harmless oddity: a fix that's made over open water moves the swimmer to the town's center, without saying so.
+
+## 6 January 2027, at 97f9024, a second look
+This one looked at the town's wording, imports and a real terminal. It found three more bugs, none of which loses data. The runs start as above. The code hasn't changed, so the first three bugs are still open.
+
+### Bugs, worst first
+1. **A quotation stops in the middle of a clause with no …, at a bracket, a quoted word or an abbreviation.** That can turn its sense around.
+   - Input: `2027-01-05: I did not (quite) kill the heron.`¶ `2027-01-06: I told the heron that the "doctor" was lying.`¶ `swim to heron`
+   - Right: the whole clauses, or “…kill the heron” and “I told the heron that the…”. NOTES.md says, "A quotation that stops in the middle of a clause has … there".
+   - Seen: “kill the heron” and “I told the heron that the”. In the same way, `The ferry left at 3 a.m. without me.` is quoted for Ferry as “The ferry left at 3 a.m”, and `I met Prof. Lee on the ferry.` as “Lee on the ferry”.
+2. **Piping in four years of longer dreams takes over three minutes.**
+   - Input: 1,461 dated dreams, one a day up to today, of about 250 words each (2.3 MB). The words were English sentences, drawn at random from Python's `pydoc_data.topics`.
+   - Right: seconds, or the "about half a minute" that README.md gives for four years. Reading the finished journal and listing its town takes 0.3 s.
+   - Seen: 198 s with the released program, and all were saved. With made-up words and `stet build`, it took 227 s. At 60 words a dream, four years took 48 s and one year 3 s.
+3. **A street's name can misspell its landmarks, and passes over images that it should be named for.**
+   - Input: `2027-01-05: Chris played tennis with penguins.`¶ `2027-01-06: Chris was bad at tennis.`¶ `swim to chris`⏎ `swim to tennis`
+   - Right: a name such as Penguins Street. NOTES.md says that it's an image from the first shared dream, "and one that isn't a landmark if it can be". Failing that, Chris-Tennis Street.
+   - Seen: "Chri-Tenni Street, which joins Chris to Tennis". `Frances was in Athens.` and `Frances left Athens.` give "Athen-France Street".
+
+### For the owner to decide
+Each was seen, and could hurt, but an owner could fairly accept it.
+- **An arrow key puts junk in the dream.** In a terminal, typing `I saw a hron`, ← three times and `e` is "Saved", and reads back as `I saw a hron�[D�[D�[De`. Two such dreams raised a landmark called De. `fix 1 hron to heron` leaves the junk. README.md doesn't mention it.
+- **Piping in the same file twice saves every dream twice, with no warning.** Every image then recurs, so examples/winter.txt goes from 32 landmarks to 97. The copies can only be deleted one at a time. Somebody who stops a slow import and starts it again would meet this.
+- **A journal that goes missing is taken for an empty one, even in the middle of a sitting.** After a folder with two entries was moved, the next dream was "Saved as entry 1" in a new journal, and nothing else was said.
+- **An old dream's wrapped line can get today's date.** `2026-11-03: The sign on the pier said closed`⏎ `today: no ferry until the heron returns.`¶ saves the second line as a dream of 6 January 2027, without holding it.
+- **An import in another encoding loses dreams, and the exit code is 0.** In Windows-1252, each line with a curly apostrophe is left out, though it's printed back. In UTF-16, a dream of 4 January was saved under today, full of NULs. With bare CR line ends, two dreams became one entry under the first date.
+- **A name that ends in s is taken for a plural, which can make a street and a question.** `Frances waved at Lucas.` and `I flew to France with Luca.` raise Frances and Lucas, who have "shared 2 dreams".
+
+### Tried, with nothing wrong
+- 400 random journals, with unsorted and tied dates, ages on both sides of 14 and 30 days, and the Februaries of 2028 and 2100, against a separate model. Landmarks, mist, streets, neighborhoods, `land` and `more`, the quotations' dates and the question's pair all agreed with it. After deleting while landed, a whole tour read as it did for a journal that never had those entries.
+- 40 kills in the middle of a save, each of which left a temporary file. After the next `delete`, the deleted words were in no file.
+- Every Unicode character in one dream, which was saved unchanged and read back. A 70 MB line, a byte-order mark, CR LF, and odd dates from the year 0 to 9999.
+- Ctrl-D in a terminal, in a dream and at the question before deleting. Another window's fix while that question waited.
+- Six settings of HOME and XDG_DATA_HOME, and journals that are `null`, `[]` or have a key twice, which are refused.
