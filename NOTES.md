@@ -1,8 +1,7 @@
 # Notes
 
 ## Open questions
-- **What becomes of a ruling when a fix takes away the last of its term?** We say that it goes and I'm told, as with a deletion, since rule 12 has to hold. So fixing the last "hreon" removes `join hreon to heron`, and fixing it back doesn't bring the ruling back.
-- **Can the word to fix be typed with its mark, as in `fix 3 parnets' to parents'` or `fix 3 Mr. to Mrs.`?** We say no, since the marks around a word stay. It's refused with that reason, and begins no dream.
+None.
 
 ## Rules that must always hold
 1. Every quotation is my own words, word for word, with the date of the entry that it came from.
@@ -46,6 +45,8 @@
 - A line that isn't UTF-8 is left out, and the program says so and prints it back. If it began with a date, the rest of its dream keeps that date, and a later dream with no date is held.
 - Deleting asks first, and an entry's number is never used again. An entry that has changed on disk since it was shown is kept. A dated line in place of the answer keeps the entry, and begins a dream. Any other line but yes just keeps it.
 - A fix splits words as the town does, so -5 is one word, and 3.5 and 10:30 are two each. Its word has to match character for character, so ' doesn't match ’. What goes in is a term, so it may be "Dr. Jones" or "my parents'", and any other punctuation means that the line isn't a fix. The entry's number may be typed as #3.
+- A ruling that goes with a fix doesn't come back if the word is fixed back.
+- A fix whose word is typed with its mark, as in `fix 3 parnets' to parents'` or `fix 3 Mr. to Mrs.`, is refused with that reason, and begins no dream.
 - If I've landed, any change to the journal, even a fix, puts me back in the air.
 - The end of the input counts as leaving.
 - If the journal can't be read or saved, the program prints back each dream that it has read and not saved, says why and exits with 1. It reads no more input. It never overwrites a damaged journal.
