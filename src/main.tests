@@ -1183,3 +1183,23 @@ test "help explains fixes" with scenarios {
       and shown.contains("spelled exactly as in the entry")
   })
 }
+
+const codes_notice = "Key codes were left out of that line, so it was taken as:"
+
+test "the codes of arrow keys are left out of dreams and commands" with scenarios {
+  with_tool(() => {
+    shown = sitting(
+      "I saw a hron\u{1b}[D\u{1b}[D\u{1b}[De\n\nread 1\n\u{1b}[Afix 1 hrone to heron\n"
+        + "\u{1b}OHyesterday: A [Dark] fox\u{1b}[3~ ran\u{1b}[1;5C.\n\n"
+    )
+    expect shown.contains(
+      "Saved as entry 1, 6 January 2027. Entry 1, 6 January 2027 | I saw a hrone "
+    )
+    expect shown.contains("{codes_notice} | I saw a hrone (Go on")
+    expect shown.contains("{codes_notice} | fix 1 hrone to heron Fix saved: 1 place changed.")
+    expect shown.count(codes_notice) == 3
+    expect sitting("journal").contains(
+      "help.) Entry 2, 5 January 2027 | A [Dark] fox ran. Entry 1, 6 January 2027 | I saw a heron You"
+    )
+  })
+}
