@@ -1203,3 +1203,61 @@ test "the codes of arrow keys are left out of dreams and commands" with scenario
     )
   })
 }
+
+// What these keys send, in xterm unless it says otherwise.
+table Key         | code: Str {
+  left            | "\u{1b}[D"
+  home            | "\u{1b}[H"
+  delete          | "\u{1b}[3~"
+  f5              | "\u{1b}[15~"
+  shift_tab       | "\u{1b}[Z"
+  ctrl_right      | "\u{1b}[1;5C"
+  ctrl_delete     | "\u{1b}[3;5~"
+  keypad_end      | "\u{1b}OF"
+  konsole_f1      | "\u{1b}O2P"
+  linux_f1        | "\u{1b}[[A"
+  rxvt_alt_left   | "\u{1b}\u{1b}[D"
+  rxvt_ctrl_up    | "\u{1b}Oa"
+  rxvt_ctrl_end   | "\u{1b}[8^"
+  rxvt_shift_home | "\u{1b}[7$"
+}
+
+// A key that's pressed somewhere in a sitting.
+data Press { row: u8, column: u8, key: Key }
+
+test "keys that are pressed anywhere change nothing, and each such line is shown as it was taken" (
+  steps: List<Step>,
+  presses: List<Press>,
+) with scenarios {
+  model =
+    Model.of([:dated(1), :undated] + steps.first_items(6) + [:dated(0), :fix_each, :delete_newest])
+  lines = model.input.lines()
+  var input = "", notices = List<Text>()
+  for row, line in lines {
+    pressed = presses.filter(press => Int(press.row) % lines.size == row)
+    for column, char in "{line}\n".char_list() {
+      for press in pressed {
+        if Int(press.column) % (line.size + 1) == column { input.add(press.key.code) }
+      }
+
+      input.push_char(char)
+    }
+
+    if not pressed.is_empty() { notices.push("{codes_notice}\n  | {line}\n") }
+  }
+
+  with_tool(() => {
+    control = run_command("--journal control --today 2027-01-06", input: model.input)
+    outcome = run_command(arguments, input: input)
+    expect read_file("j/journal.json") == read_file("control/journal.json")
+    expect outcome.exit_code == control.exit_code
+
+    var shown = outcome.stdout
+    for notice in notices {
+      (before, some(after)) = shown.cut_text(notice) else panic("{notice} should be printed")
+      shown = "{before}{after}"
+    }
+
+    expect shown == control.stdout
+  })
+}
