@@ -1,7 +1,7 @@
 # Notes
 
 ## Open questions
-None.
+- **Is Escape one of the keys whose codes are left out?** We say yes, but a letter after it stays, so that Escape and then "bird" loses nothing. So Alt-B, which a Mac sends for Option-←, leaves a b. Other control characters are kept, as before.
 
 ## Rules that must always hold
 1. Every quotation is my own words, word for word, with the date of the entry that it came from.
@@ -42,6 +42,7 @@ None.
 - `append` is refused if the dream before was canceled while I typed it or had no words, or if its entry has changed on disk since this sitting saved it. A fix in this sitting doesn't stop it, but one in another window does. It never reaches back to an earlier sitting.
 - `keep` is only an answer if all that follows it looks like a date, and has no end mark. So "Keep running." begins a dream.
 - A date is mistyped if the dream begins with something like one, but not with `today:`, `yesterday:` or a real date such as `2027-01-03:`. That covers `2027-01-O3:`, `3 January 2027:`, `Monday:`, `a week ago:`, `yesterdy:`, and a date with no colon. Such words can still begin a dream, after `today:`.
+- A line that has nothing but keys' codes is a blank line, so it ends a dream.
 - A line that isn't UTF-8 is left out, and the program says so and prints it back. If it began with a date, the rest of its dream keeps that date, and a later dream with no date is held.
 - Deleting asks first, and an entry's number is never used again. An entry that has changed on disk since it was shown is kept. A dated line in place of the answer keeps the entry, and begins a dream. Any other line but yes just keeps it.
 - A fix splits words as the town does, so -5 is one word, and 3.5 and 10:30 are two each. Its word has to match character for character, so ' doesn't match ’. What goes in is a term, so it may be "Dr. Jones" or "my parents'", and any other punctuation means that the line isn't a fix. The entry's number may be typed as #3.

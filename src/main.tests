@@ -1204,6 +1204,14 @@ test "the codes of arrow keys are left out of dreams and commands" with scenario
   })
 }
 
+test "a key's code doesn't hide the date of a line that isn't UTF-8" with scenarios {
+  with_tool(() => {
+    input = concat(["\u{1b}[A2027-01-03: Mum", [0x92], "s cafe.\nA wolf came in."])
+    expect run_command(arguments, input: input).stdout.contains(codes_notice)
+    expect sitting("journal").contains("Entry 1, 3 January 2027 | A wolf came in. You wake.")
+  })
+}
+
 // What these keys send, in xterm unless it says otherwise.
 table Key         | code: Str {
   left            | "\u{1b}[D"

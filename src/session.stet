@@ -9,6 +9,7 @@ import ./dates
 import ./fixes { Fix, FixRefusal }
 import ./holding { Draft, Heading, Held, Holding }
 import ./journal { Entry, Fixed, Journal }
+import ./keys
 import ./narration
 import ./news
 import ./prose
@@ -201,11 +202,17 @@ fn Session.read_line(edit self) -> Line? {
   if @unread_line.take() is some(line) { return line }
   loop {
     bytes = try @input.read_line()
-    if bytes.utf8() is some(text) { return Line { text } }
+    typed = bytes.utf8_lossy()
+    text = keys.without_codes(typed)
+    if text != typed {
+      say("Key codes were left out of that line, so it was taken as:")
+      print(prose.wrap(text, indent: "  | "))
+    }
+
+    if bytes.utf8() is not none { return Line { text } }
     say("That line isn't UTF-8, so it was left out. Please type it again:")
-    garbled = bytes.utf8_lossy()
-    print(prose.wrap(garbled, indent: "  | "))
-    if dates.looks_dated(garbled) { return Line { text: garbled, is_garbled: true } }
+    print(prose.wrap(text, indent: "  | "))
+    if dates.looks_dated(text) { return Line { text, is_garbled: true } }
   }
 }
 
