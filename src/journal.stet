@@ -18,6 +18,11 @@ pub type Journal {
   claim every entry in @entries { entry.number < @next_number }
   claim every i in 1..@entries.size { @entries[i - 1].number < @entries[i].number }
 
+  // Only changing an entry's text can make it a copy of another. An older journal may have copies.
+  claim every method except [append, fix] {
+    if has_no_copies(old @entries) { has_no_copies(@entries) }
+  }
+
   // No change leaves a ruling on a term that's in no entry, or two on one term. These aren't tested
   // as the journal is read, so that editing an entry by hand can't make it unreadable.
   claim every method except [append] {
@@ -26,6 +31,12 @@ pub type Journal {
   claim every method {
     if are_distinct(old @rulings) { are_distinct(@rulings) }
   }
+
+spec fn has_no_copies(entries: [Entry]) -> Bool {
+  every j in 0..entries.size {
+    every i in 0..j { entries[i].date != entries[j].date or entries[i].text != entries[j].text }
+  }
+}
 
 spec fn occurs(entries: [Entry], key: Str) -> Bool {
   any entry in entries { terms.all_in(entry.text).has(key) }

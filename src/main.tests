@@ -474,6 +474,20 @@ test "append follows the dream before, whatever became of that one" with scenari
   )
 }
 
+// Nor do they often have several dreams that wait on one entry.
+test "a dream that's typed again is in one entry, whatever became of it meanwhile" with scenarios {
+  expect_as_modeled([
+    each(:same_today, :same_undated),
+    :undated,
+    each(:same_today, :same_undated),
+    each(:undated, :append, :fix_each, :delete_newest),
+    each(:same_today, :undated),
+    :append,
+    each(:append, :keep_today),
+    :append,
+  ])
+}
+
 test "a dream is dated when it's typed, in a window that was left open" with scenarios {
   with_tool(() => {
     window = start_command("--journal j")
@@ -1301,6 +1315,33 @@ test "a copy counts as saved in the entry that has it" with scenarios {
       "help.) Entry 2, 5 January 2027 | A fox bit me. "
         + "Entry 1, 6 January 2027 | A fox bit me. | | It ran off. "
         + "Entry 3, 6 January 2027 | A Fox bit me. You wake."
+    )
+  })
+}
+
+test "two windows that save the same dream at once make one entry" with scenarios {
+  with_tool(() => {
+    (first, second) = ("today: A heron.", each("A heron.", "2028-01-01: A heron.\n\nkeep today"))
+    check_concurrent(arguments, arguments, first_input: first, second_input: second)
+
+    windows = [start_command(arguments), start_command(arguments)]
+    for window in windows { window.type_text("today: A stork.\nwake\n") }
+    for window in windows { expect window.wait_for_exit(1m) == 0 }
+    expect windows.count(window => window.stdout().contains("already in entry")) == 1
+    expect sitting("journal").count("A stork.") == 1
+  })
+}
+
+// The first run may stop with its dream in the file, and the file not yet safe on the disk.
+test "an import that's restarted loses nothing and doubles nothing, even in a power cut"
+    with scenarios {
+  with_tool(() => {
+    dreams = "yesterday: A heron.\n\ntoday: A stork."
+    _ = simulate(() => run_command(arguments, input: dreams))
+    _ = sitting(dreams)
+    power_loss()
+    expect sitting("journal").contains(
+      "help.) Entry 1, 5 January 2027 | A heron. Entry 2, 6 January 2027 | A stork. You wake."
     )
   })
 }

@@ -7,6 +7,9 @@ pub type Step =
   | mistyped
   | undated
   | undated_and_short
+  | same_today
+  | same_yesterday
+  | same_undated
   | canceled_while_typing
   | keep_today
   | keep(Age)
@@ -29,6 +32,9 @@ pub fn Model.of(steps: [Step]) -> Model {
   model
 }
 
+// Every other dream has its own text.
+const same_text = "Wolf came back."
+
 fn Model.make(edit self, step: Step) {
   text = "Wolf {@dreams.size} came in."
   match step {
@@ -37,6 +43,9 @@ fn Model.make(edit self, step: Step) {
     :mistyped => @type_dream("", "2027-02-30: {text}", :held)
     :undated => @type_undated(text)
     :undated_and_short => @type_undated("Wolf {@dreams.size}!")
+    :same_today => @type_dream("today: ", same_text, @save(0, same_text))
+    :same_yesterday => @type_dream("yesterday: ", same_text, @save(1, same_text))
+    :same_undated => @type_undated(same_text)
     :canceled_while_typing => @type_dream("", "{text}\ncancel", :canceled_while_typing)
     :keep_today => @keep("today", 0)
     :keep(age) => @keep("{samples.days_ago(age)}", age)
@@ -69,7 +78,9 @@ fn Model.type_undated(edit self, text: Str) {
 }
 
 fn Model.save(edit self, age: Age, text: Str) -> Fate {
-  @pages.push(Page { age, text })
+  page = Page { age, text }
+  if @pages.find(page) is some(at) { return :in_entry(at) }
+  @pages.push(page)
   :in_entry(@pages.size - 1)
 }
 
