@@ -7,7 +7,7 @@
 1. Every quotation is my own words, word for word, with the date of the entry that it came from.
 2. Two landmarks share a street only if I dreamed of both in one dream.
 3. When I delete an entry, everything that depended on it alone is gone, and no other entry is touched.
-4. A dream that I was told is saved is never lost, even after a crash or with two windows open.
+4. A dream that I was told is saved, or was already saved, is never lost, even after a crash or with two windows open.
 5. An image is a landmark exactly when something counts for it in two or more of my dreams. Unless a ruling says otherwise, a word counts for itself, and a common word such as "the" for nothing.
 6. The question that I get on leaving is about two places that really have drifted together lately.
 7. A dream with no date that follows another is never saved until I say where it belongs.
@@ -20,6 +20,8 @@
 14. A ruling or a restoring that was confirmed is kept as safely and privately as a dream, and one that was refused changes nothing.
 15. A fix keeps the entry's number, its date and the rest of its text, and touches no other entry.
 16. A fix that I'm told is saved is never lost, and one that's refused changes nothing.
+17. A dream with the same morning and exactly the same text as an entry isn't saved again, even from two windows.
+18. Entries that I already have stay as they are, even junk and copies, until I change them.
 
 ## Other rules
 - Words are matched by the rules of English. Case, possessives and most plurals don't matter, but tenses do. Numbers, single letters, the titles Mr, Mrs, Ms, Dr and St, and the words in src/common_words.txt aren't landmarks unless I name them, or join something to them. A common word isn't taken for a plural, so `name doe` doesn't count "does".
@@ -38,8 +40,8 @@
 - The map draws only the streets between landmarks that are next to each other.
 - Before takeoff, a line of three or more words that isn't a command begins a dream. So does a line of one or two words that ends in `.`, `!`, `?` or `…`, unless it's a command but for those marks. That exception covers `Swim.`, `Look out!` and a landmark's name, but not the commands for rulings, so `Name tags.` begins a dream. In the air, such a line begins a held dream if only blank lines separate it from a dream that was saved or held, and otherwise isn't a command, even just after `keep` or `append`.
 - A dream ends at a blank line, at the end of the input, at a line that's just `swim`, `wake` or `quit`, or at one that begins with a date, even a mistyped one. Blank lines are skipped between a date that's alone on its line, even a mistyped one, and the dream's first words. An answer in place of those words is still an answer. A line that's just `cancel` drops the dream that's being typed, and not a held one. A dream that's dropped in that way doesn't make the next one wait.
-- A morning may have several entries, and each is its own dream.
-- `append` is refused if the dream before was canceled while I typed it or had no words, or if its entry has changed on disk since this sitting saved it. A fix in this sitting doesn't stop it, but one in another window does. It never reaches back to an earlier sitting.
+- A morning may have several entries, and each is its own dream. If several have a dream that's typed again, it counts as saved in the oldest. A fix or `append` isn't refused for making one entry the same as another.
+- `append` is refused if the dream before was canceled while I typed it or had no words, or if its entry has changed on disk since this sitting saved it. A fix or another `append` in this sitting doesn't stop it, but one in another window does. It never reaches back to an earlier sitting.
 - `keep` is only an answer if all that follows it looks like a date, and has no end mark. So "Keep running." begins a dream.
 - A date is mistyped if the dream begins with something like one, but not with `today:`, `yesterday:` or a real date such as `2027-01-03:`. That covers `2027-01-O3:`, `3 January 2027:`, `Monday:`, `a week ago:`, `yesterdy:`, and a date with no colon. Such words can still begin a dream, after `today:`.
 - A line that has nothing but keys' codes is a blank line, so it ends a dream.

@@ -33,6 +33,11 @@ A town takes a few mornings to rise. To try one now, borrow a winter of somebody
 
 Your own journal, with its rulings, is journal.json in ~/.local/share/dreamtown (or under `$XDG_DATA_HOME`), which only you can read. Nothing else is saved, and the program can't use the network.
 
+## Copies
+A dream with the same morning and exactly the same text as an entry isn't saved again, so it's safe to pipe in a file twice, or to restart an import. You're told which entry has it, and it counts as saved there: a paragraph after it is held, and `append` adds to that entry.
+
+An entry that you've since fixed or appended to no longer matches its old text, so piping that in again saves it as a new entry. Copies that your journal already has stay until you delete them.
+
 ## Fixing a word
 `fix 3 hreon to heron` replaces that word wherever it stands in entry 3. It doesn't ask first. Once the fix is saved, you're told how many places changed, and shown the entry and the town's news. The town follows the fixed text at once.
 

@@ -29,8 +29,8 @@ pub type Holding {
   claim if @queue.size > 0 or @latest is some(:saved(_)) { @has_dreamed }
   claim every method { @has_dreamed or not old @has_dreamed }
 
-  // Only `release` lets go of a dream, and only it and `note_fixed` change one.
-  claim every method except [release, note_fixed] {
+  // Only `release` lets go of a dream, and only it and `note_changed` change one.
+  claim every method except [release, note_changed] {
     @queue.size >= (old @queue).size
       and every at in 0..(old @queue).size { @queue[at] == (old @queue)[at] }
   }
@@ -51,9 +51,10 @@ pub fn Holding.note_saved(edit self, entry: Entry) {
   @has_dreamed = true
 }
 
-// A fix in this sitting mustn't stop a paragraph from being appended to its entry.
-pub fn Holding.note_fixed(edit self, was: Entry, now: Entry) {
-  // Every dream goes on waiting, and just those that followed this entry follow the fixed one.
+// This sitting's own fix or appending mustn't stop a paragraph from being appended to that entry.
+// Several may be waiting on it, if its dream was typed more than once.
+pub fn Holding.note_changed(edit self, was: Entry, now: Entry) {
+  // Every dream goes on waiting, and just those that followed this entry follow the changed one.
   claim @queue.size == (old @queue).size
   claim every at in 0..@queue.size {
     held = (old @queue)[at]

@@ -34,7 +34,9 @@ pub type Journal {
 
 spec fn has_no_copies(entries: [Entry]) -> Bool {
   every j in 0..entries.size {
-    every i in 0..j { entries[i].date != entries[j].date or entries[i].text != entries[j].text }
+    every i in 0..j {
+      entries[i].date != entries[j].date or entries[i].text != entries[j].text
+    }
   }
 }
 
@@ -60,14 +62,29 @@ pub Journal is Json { is_saved = true }
 
 pub fn Journal.new() -> Journal { Journal {} }
 
-pub fn Journal.add(edit self, date: Date, text: Str) -> Entry {
-  claim result.date == date and result.text == text and result.number == old @next_number
-  claim @entries == old @entries + [result]
+// The entry that has a dream, and whether it had to be made.
+pub data Added { entry: Entry, is_new: Bool }
+
+pub fn Journal.add(edit self, date: Date, text: Str) -> Added {
+  // Either way, the dream is in the journal afterward.
+  claim result.entry.date == date and result.entry.text == text and @entries.has(result.entry)
+
+  // It gets an entry and a number just if it isn't a copy, and no other entry changes.
+  claim result.is_new == every entry in old @entries { entry.date != date or entry.text != text }
+  claim if result.is_new {
+    @entries == old @entries + [result.entry] and result.entry.number == old @next_number
+  } else {
+    identical(self, old self)
+  }
+
+  if @entries.first_where(entry => entry.date == date and entry.text == text) is some(original) {
+    return Added { entry: original, is_new: false }
+  }
 
   entry = Entry { number: @next_number, date, text }
   @next_number += 1
   @entries.push(entry)
-  entry
+  Added { entry, is_new: true }
 }
 
 // Returns the rulings that went with the entry, or none if there's no such entry. Its number isn't

@@ -2,7 +2,7 @@ import ./samples
 
 fn ruled(texts: [Str], standing: [Ruling]) -> Journal {
   var journal = Journal.new()
-  for text in texts { _ = journal.add(samples.today, text) }
+  for at, text in texts { _ = journal.add(samples.days_ago(at), text) }
   for ruling in standing { journal.rule(ruling) }
   journal
 }
@@ -10,6 +10,16 @@ fn ruled(texts: [Str], standing: [Ruling]) -> Journal {
 test "a journal from before rulings still opens" {
   saved = `{"entries": [{"number": 1, "date": "2027-01-06", "text": "A wolf."}], "next_number": 2}`
   expect json.decode_saved<Journal>(saved) == ruled(["A wolf."], [])
+}
+
+test "copies that a journal already has stay, and the first of them has the dream" {
+  entry = `"date": "2027-01-06", "text": "A wolf."`
+  before = json.decode_saved<Journal>(
+    `{"entries": [{"number": 1, @}, {"number": 2, @}], "next_number": 3}`.replace("@", entry)
+  )
+  var journal = copy before
+  expect journal.add(samples.today, "A wolf.") == Added { entry: before.entries[0], is_new: false }
+  expect journal == before and journal.entries.size == 2
 }
 
 test "rulings are read back as they were typed" {

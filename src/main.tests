@@ -915,8 +915,8 @@ test "swim to reaches a joined term's landmark, or says that there's none" with 
 
 test "a command wins over a bare name, and so does the rest of a dream" with scenarios {
   with_tool(() => {
-    dream = "today: Rulings, name tags, May 1984, Baker St.\n\n"
-    _ = sitting("{dream}{dream}name name tags\nname may 1984\nname baker st")
+    dream = "Rulings, name tags, May 1984, Baker St.\n\n"
+    _ = sitting("yesterday: {dream}today: {dream}name name tags\nname may 1984\nname baker st")
     expect sitting("rulings").contains("help.) name name tags name may 1984")
     expect sitting("name tags").contains("Ruling saved: name tags")
     expect sitting("swim to rulings\ngo name tags\nmay 1984\nBaker St.").count("Below you is") == 4

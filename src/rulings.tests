@@ -1,5 +1,6 @@
 // Checks generated histories of dreams, rulings, fixes and deletions against a plain model, which
 // calls none of the program.
+import time { Date }
 import ./fixes { Fix, FixRefusal }
 import ./journal { Journal }
 import ./samples
@@ -120,9 +121,12 @@ fn Rule.ruling(self) -> Ruling {
   }
 }
 
+// Each page has its own morning, so that it's saved even if another has the same text.
+fn next_morning(journal: Journal) -> Date { samples.days_ago(100 - journal.next_number) }
+
 fn apply(edit journal: Journal, step: Step) {
   match step {
-    :write(page) => _ = journal.add(samples.today, text_of(page))
+    :write(page) => _ = journal.add(next_morning(journal), text_of(page))
     :rule(rule) => journal.rule(rule.ruling())
     :restore(term) => _ = journal.restore(typed(term))
     :delete_oldest => if journal.entries.first() is some(oldest) { _ = journal.remove(oldest) }

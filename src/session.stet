@@ -298,9 +298,12 @@ fn Session.save(self, date: Date, text: Str) -> Entry {
   claim if succeeds { storage.change returned _ }
   claim before Journal.add(_, morning, words) { morning == date and words == text }
 
-  entry = storage.change(@folder, (edit journal) => journal.add(date, text))
-  say("Saved as entry {entry.number}, {prose.date(entry.date)}.")
-  entry
+  // The journal is saved even for a copy, since the run that wrote its entry may have stopped
+  // before that was safe from a power cut.
+  added = storage.change(@folder, (edit journal) => journal.add(date, text))
+  outcome = if added.is_new { "Saved as" } else { "That dream is already in" }
+  say("{outcome} entry {added.entry.number}, {prose.date(added.entry.date)}.")
+  added.entry
 }
 
 fn Session.ask_for_an_answer(self) { print(@held.prompt(@view.today)) }
@@ -343,7 +346,7 @@ fn Session.settle(edit self, answer: Answer) {
 }
 
 // If the dream can't be appended, this says why and returns none.
-fn Session.append(self, oldest: Held) -> Entry? {
+fn Session.append(edit self, oldest: Held) -> Entry? {
   claim if succeeds and result is not none { storage.change returned _ }
   claim before Journal.append(_, entry, words) {
     oldest.previous == :saved(entry) and words == oldest.draft.text
@@ -355,7 +358,8 @@ fn Session.append(self, oldest: Held) -> Entry? {
     some(:held) => panic("older dreams are answered first")
     some(:saved(entry)) => {
       longer = storage.change(@folder, (edit journal) => journal.append(entry, oldest.draft.text))
-      if longer is not none {
+      if longer is some(now) {
+        @held.note_changed(entry, now)
         say("Added to entry {entry.number}, {prose.date(entry.date)}.")
         return longer
       }
@@ -448,7 +452,7 @@ fn Session.fix(edit self, fix: Fix) {
     return @refuse(reason)
   }
 
-  @held.note_fixed(fixed.was, fixed.now)
+  @held.note_changed(fixed.was, fixed.now)
   say_fixed(fixed)
   @tell_news()
 }

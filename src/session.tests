@@ -1,5 +1,6 @@
 // The spec's three promises, checked on what the swimmer is shown. These read the printed text, and
 // call none of the code that finds words or phrases.
+import json
 import ./samples { Image, Sketch }
 import ./swimmer { Move }
 
@@ -232,21 +233,27 @@ test "the question is true of every short history of two places" {
   expect_true_question(sketches)
 }
 
+// It's read as if from a file, since an older journal may have copies.
+fn journal_of(sketches: [Sketch]) -> Journal {
+  entries = samples.sketched(sketches).map(entry => {
+    "\{\"number\": {entry.number}, \"date\": \"{entry.date}\", \"text\": \"{entry.text}\"}"
+  })
+
+  json.decode_saved<Journal>(
+    "\{\"entries\": [{entries.join(", ")}], \"next_number\": {sketches.size + 1}}"
+  )
+}
+
 test "after a deletion, it's as if the entry had never been written" (
   sketches: List<Sketch>,
   deleted: Sketch,
   position: u8,
 ) {
   at = Int(position) % (sketches.size + 1)
-  var journal = Journal.new(), control = Journal.new()
-  for sketch in sketches[..at] + [deleted] + sketches[at..] {
-    _ = journal.add(samples.days_ago(sketch.age), sketch.text())
-  }
-
-  for sketch in sketches { _ = control.add(samples.days_ago(sketch.age), sketch.text()) }
+  var journal = journal_of(sketches[..at] + [deleted] + sketches[at..])
   expect journal.remove(journal.entries[at]) is not none
 
   // Landing is left out, since it shows the entries' numbers.
   moves: List<Move> = [:wander, :map, :directory, :stroke(:south)]
-  expect tour(journal.entries, moves) == tour(control.entries, moves)
+  expect tour(journal.entries, moves) == tour(samples.sketched(sketches), moves)
 }
