@@ -1345,3 +1345,40 @@ test "an import that's restarted loses nothing and doubles nothing, even in a po
     )
   })
 }
+
+// What's quoted above a landmark, with the later of these two dreams first.
+fn quoted_at(name: Str, earlier: Str, later: Str) -> List<Text> {
+  shown = sitting("2027-01-05: {earlier}\n\n2027-01-06: {later}\n\nswim to {name}")
+  shown.cut_text("You wake.").0.split_text("“").list()[1..].map(piece => piece.cut_text("” (").0)
+}
+
+test "a quotation that stops at a bracket or a quotation mark inside a clause says so"
+    with scenarios {
+  with_tool(() => {
+    expect quoted_at(
+      "heron",
+      "I did not (quite) kill the heron.",
+      `I told the heron that the "doctor" was lying.`,
+    ) == ["I told the heron that the…", "…kill the heron"]
+  })
+}
+
+test "a whole clause in brackets or quotation marks isn't cut" with scenarios {
+  with_tool(() => {
+    expect quoted_at(
+      "heron",
+      `She said, "The heron is dead."`,
+      "It rained. (The heron left.) I woke.",
+    ) == ["The heron left", "The heron is dead"]
+  })
+}
+
+test "a.m. only ends a sentence before a capital" with scenarios {
+  with_tool(() => {
+    expect quoted_at(
+      "ferry",
+      "The ferry left at 3 a.m. without me.",
+      "I woke at 3 a.m. The ferry was gone.",
+    ) == ["The ferry was gone", "The ferry left at 3 a.m. without me"]
+  })
+}
