@@ -65,6 +65,48 @@ test "within a clause, a quotation stops only between words, and marks each cut"
   expect found.is_cut_after == not lost_end.is_empty()
 }
 
+// Nothing here ends a clause.
+table Filler | text: Str {
+  plain      | "not"
+  time       | "at 3 a.m."
+  close_time | "at 5p.m."
+  country    | "the U.S."
+  three      | "an ex-U.S.A."
+}
+
+table Mark | text: Str {
+  space    | " "
+  line     | "\n"
+  opening  | "("
+  closing  | ")"
+  square   | "]"
+  straight | `"`
+  left     | "“"
+  right    | "”"
+  single   | "'"
+  angled   | "«"
+  emphasis | "*"
+  emoji    | "🌙"
+}
+
+data Link { filler: Filler, marks: List<Mark> }
+
+fn Link.gap(self) -> Text { " {@marks.first_items(3).map(mark => mark.text).join("")} " }
+
+test "whatever interrupts a clause, a quotation has … just where some of the clause is left out" (
+  before: List<Link>,
+  after: List<Link>,
+) {
+  start = before.map(link => "{link.filler.text}{link.gap()}").join("")
+  end = after.map(link => "{link.gap()}{link.filler.text}").join("")
+  text = "It rained{each(". ", "! (", ".\n“")}{start}heron{end}{each("! ", "?) ", "!”\n")}I woke."
+  found = about(samples.entries([(3, text)])[0], unruled(), "heron")
+  (kept_start, some(kept_end)) = found.phrase.cut_text("heron") else panic("it has its word")
+  expect start.ends_with(kept_start) and end.starts_with(kept_end)
+  expect found.is_cut_before == (kept_start != start)
+  expect found.is_cut_after == (kept_end != end.trim_suffix("."))
+}
+
 const titles: List<Str> = ["Mr", "Mrs", "Ms", "Dr", "St", "dr", "MRS", "ex-Mrs"]
 
 test "a title's full stop changes nothing about a quotation, and a title is no image" (
