@@ -84,6 +84,7 @@ Any other line is taken as usual, so you can paste in many dreams and answer aft
 ## Limits
 - **The first dream of a sitting is today's, unless it begins with something that's noticed as a date.** "Yesterday I was a wolf", `yesterday - a wolf` and `Christmas Eve:` aren't noticed. Nor, in any dream, is a slip that makes another real date, such as 2026 for 2027. So check the date that's shown when a dream is saved. To correct it, delete the entry and type it again.
 - **A first line that reads as a ruling or a fix needs `today:`.** "Name tags were everywhere" is a ruling, and "Fix 2 shelves to the wall" a fix, unless it has punctuation. That goes for the first line of each pasted paragraph, and for one such as "Swim to the far shore". Inside a dream, such a line is just text.
+- **Most abbreviations end a sentence, so a quotation can stop at one with no ….** "I met Prof. Lee on the ferry" is quoted as “Lee on the ferry”. The titles Mr., Mrs., Ms., Dr. and St. don't end one. Nor do dotted letters, such as a.m. or U.S., if the next word begins in lower case.
 - Rulings go by spelling and not by meaning, so `name may` counts every "may".
 - **The arrow, Home, End, Delete and similar keys move nothing.** Their codes are left out of every line, and you're shown the line as it was taken. So `I saw a hron`, ← three times and `e` is "I saw a hrone". Use Backspace as you type, or `fix` afterward. Codes that are already in an entry stay there.
 - Ctrl-C, or closing the window, loses a dream that's half typed or held.

@@ -1,5 +1,6 @@
 // Quotations. Only this module can make one, and one can only be shown together with its date.
 import time { Date }
+import unicode
 import ./journal { Entry }
 import ./lexicon { Lexicon }
 import ./prose
@@ -52,7 +53,7 @@ spec fn is_phrase_about(text: Str, lexicon: Lexicon, phrase: Span, key: Str) -> 
     }
 }
 
-// A side is cut if the phrase stops there only because it was getting long, or the line ended.
+// A side is cut if the phrase stops there in the middle of a clause.
 data Excerpt { span: Span, is_cut_before: Bool, is_cut_after: Bool }
 
 // How strongly two neighboring words are separated, weakest first.
@@ -87,15 +88,26 @@ fn choose_excerpt(text: Str, lexicon: Lexicon, key: Str) -> Excerpt {
   start = if first < center.first and is_joiner(text, spans[first]) { first + 1 } else { first }
   Excerpt {
     span: Span { start: spans[start].start, end: spans[last].end },
-    is_cut_before: is_cut_before(text, spans, first),
+    is_cut_before: is_cut_before(text, spans, first) or is_interrupted_before(text, spans, start),
     is_cut_after: is_cut_before(text, spans, last + 1),
   }
 }
 
 fn is_cut_before(text: Str, spans: [Span], at: Int) -> Bool {
+  pause_before(text, spans, at) is :slight or is_interrupted_before(text, spans, at)
+}
+
+// Whether a line break, a bracket or a quotation mark comes there, and nothing that ends a clause.
+fn is_interrupted_before(text: Str, spans: [Span], at: Int) -> Bool {
   if at == 0 or at == spans.size { return false }
   gap = gap_before(text, spans, at)
-  pause_before(text, spans, at) is :slight or (gap.has('\n') and gap.is_blank())
+  gap.chars.any(char => char == '\n' or words.is_bracket_or_quote(char))
+    and not gap.chars.any(char => can_end_clause(char))
+}
+
+fn can_end_clause(char: Char) -> Bool {
+  unicode.category(char) is :dash_punctuation | :other_punctuation
+    and char is not '"' | '\'' | '*' | '&' | '/' | '\\' | '#' | '@' | '%'
 }
 
 // A joining word that comes early in a clause is seldom a pause, as in "My brother and I ran".
@@ -119,15 +131,26 @@ fn punctuation_before(text: Str, spans: [Span], at: Int) -> Pause {
   :slight
 }
 
-// What's between a word and the one before it, apart from a title's full stop.
+// What's between a word and the one before it, apart from a full stop that ends no sentence.
 fn gap_before(text: Str, spans: [Span], at: Int) -> Str {
   gap = text[spans[at - 1].end..spans[at].start]
-  if is_after_title(text, spans, at) { gap.trim_prefix(".") } else { gap }
+  starts_lower = text[spans[at].start..].chars.first() is some(char) and unicode.is_lower(char)
+  goes_on = is_after_title(text, spans, at)
+    or (starts_lower and ends_in_dotted_letters(text[..spans[at - 1].end]))
+  if goes_on { gap.trim_prefix(".") } else { gap }
 }
 
 fn is_after_title(text: Str, spans: [Span], at: Int) -> Bool {
   previous = spans[at - 1]
   text[previous.end..].starts_with(".") and words.is_title(text[previous.start..previous.end])
+}
+
+// Such as "U.S" or "3a.m", but not "Ph.D".
+fn ends_in_dotted_letters(text: Str) -> Bool {
+  (rest, last) = unicode.split_suffix_where(text, unicode.is_letter)
+  earlier = rest.strip_suffix(".") else return false
+  last.char_count() == 1
+    and unicode.split_suffix_where(earlier, unicode.is_letter).1.char_count() == 1
 }
 
 fn is_joiner(text: Str, word: Span) -> Bool {

@@ -21,7 +21,7 @@ test "a quotation is the clause around the word, with its date" {
 test "a short clause takes in its neighbors, but not another sentence" {
   expect quote("No. Salt, pepper and snow. Yes.", "pepper")
     == "“Salt, pepper and snow” (3 January 2027)"
-  expect quote(`She said "heron" to me`, "heron") == "“heron” (3 January 2027)"
+  expect quote(`She said "heron" to me`, "heron") == "“…heron…” (3 January 2027)"
 }
 
 test "a long clause is cut, and says so" {
@@ -33,6 +33,27 @@ test "a quotation that stops at a line break inside a clause says so" {
   expect quote("I did not\nkill the heron\nin the end.", "heron")
     == "“…kill the heron…” (3 January 2027)"
   expect quote("It rained.\nA heron came,\nall wet.", "heron") == "“A heron came” (3 January 2027)"
+}
+
+test "a bracket or a quotation mark by a joining word is a cut, but the word alone isn't" {
+  expect quote("We all ran down and 'the heron was not there' but I was", "heron")
+    == "“…the heron was not there…” (3 January 2027)"
+  expect quote("We all ran down and the heron was not there but I was", "heron")
+    == "“the heron was not there” (3 January 2027)"
+}
+
+test "a bracket or a quotation mark isn't a cut if the clause ends there too" {
+  pause = each(",", ";", ":", ".", "!", "?", "…", " -", "–", "—", "。")
+  (opening, closing) = each(("(", ")"), (`"`, `"`), ("“", "”"))
+  expect quote("I ran{pause} {opening}the heron left{closing}{pause} I woke", "heron")
+    == "“the heron left” (3 January 2027)"
+}
+
+test "any other full stop ends a sentence, even before lower case" {
+  word = each("Prof", "Ph.D", "plan B", "3.5", "x.com", "a.m..")
+  expect quote("It was {word}. the heron left", "heron") == "“the heron left” (3 January 2027)"
+  expect quote("The heron left at 3 a.m. {each("5", "I", "(We")} ran", "heron")
+    == "“The heron left at 3 a.m” (3 January 2027)"
 }
 
 test "a number is quoted with its sign" {

@@ -53,6 +53,12 @@ fn is_number_sign(take before: Str, char: Char, take after: Str) -> Bool {
 
 fn is_currency(char: Char) -> Bool { unicode.category(char) is :currency_symbol }
 
+pub fn is_bracket_or_quote(char: Char) -> Bool {
+  char is '"' | '\'' | '`' | '<' | '>'
+    or unicode.category(char) is :open_punctuation | :close_punctuation | :initial_punctuation
+      | :final_punctuation
+}
+
 // The word in lower case, without a possessive ending.
 fn spelling(word: Str) -> Text {
   unicode.nfc(unicode.lower(word)).replace("’", "'").trim_suffix("'s")
