@@ -1382,3 +1382,30 @@ test "a.m. only ends a sentence before a capital" with scenarios {
     ) == ["The ferry was gone", "The ferry left at 3 a.m. without me"]
   })
 }
+
+test "a number is quoted and fixed with its sign and its leading point" with scenarios {
+  with_tool(() => {
+    expect quoted_at(
+      "lake",
+      "The sign said '-5 degrees on the frozen lake'.",
+      "There was just .5 inches of ice on the lake.",
+    )
+      == [
+        "There was just .5 inches of ice on the lake",
+        "The sign said '-5 degrees on the frozen lake",
+      ]
+    expect sitting("fix 1 -5 to -6")
+      .contains("1 place changed. Entry 1, 5 January 2027 | The sign said '-6 d")
+    expect sitting("fix 2 5 to 6").contains("The word 5 isn't in entry 2")
+    expect sitting("name 5\nname .5")
+      .contains("occurs in no entry, so nothing has changed. Ruling saved: name .5")
+    expect sitting("fix 2 .5 to $.50").contains("| There was just $.50 inches")
+  })
+}
+
+test "a number keeps its beginning at the start of a dream" with scenarios {
+  with_tool(() => {
+    expect quoted_at("lake", "–5 was painted on the lake.", "$.50 bought the lake.")
+      == ["$.50 bought the lake", "–5 was painted on the lake"]
+  })
+}
