@@ -86,6 +86,26 @@ test "within a clause, a quotation stops only between words, and marks each cut"
   expect found.is_cut_after == not lost_end.is_empty()
 }
 
+table Number | text: Str {
+  whole      | "5"
+  dashed     | "–40"
+  fraction   | ".5"
+  debt       | "$-500"
+  cents      | "$.50"
+  decimal    | "-3.5"
+  grouped    | "1,000,000"
+  time       | "10:30"
+}
+
+test "each number in a quotation is just as it was written, wherever the quotation stops" (
+  before: List<Number>,
+  after: List<Number>,
+) {
+  written = before.map(number => number.text) + ["heron"] + after.map(number => number.text)
+  found = about(samples.entries([(3, written.join(" ")[..])])[0], unruled(), "heron")
+  expect " {written.join(" ")} ".contains(" {found.phrase} ")
+}
+
 // Nothing here ends a clause.
 table Filler | text: Str {
   plain      | "not"

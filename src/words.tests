@@ -16,6 +16,26 @@ test "words keep their inner apostrophes and hyphens" {
   expect words_of(" ... ").is_empty()
 }
 
+test "a number is one word with its sign, currency and point, wherever a word can begin" {
+  for place in ["", "It ", "It\n", "It\u{a0}", "It:", "It ("] {
+    for opening in [" ", "(", "[", "\{", "<", `"`, "'", "“", "‘", "„", "«", "»", "”", "「", `"'`] {
+      for sign in ["", "-", "−", "–", "+", "±"] {
+        for start in [sign, "{sign}$", "€{sign}"] {
+          for number in ["{start}5", "{start}.5"] {
+            expect words_of("{place}{opening}{number} fell").last_items(2) == [number, "fell"]
+            expect words_of(number) == [number]
+          }
+        }
+      }
+    }
+  }
+}
+
+test "a mark that's between words isn't part of a number" {
+  gap = each("--", "–", ".", "...", " ...", " --", " —", " - ", ". ", ").", "'-", "’–", `".`, "!”–")
+  expect words_of("{each("wolves", "3")}{gap}5")[1] == "5"
+}
+
 test "spellings of one image share a key" {
   (a, b) = each(
     ("Horses", "horse's"),
