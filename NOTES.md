@@ -3,9 +3,10 @@
 ## Open questions
 - **Is Escape one of the keys whose codes are left out?** We say yes, but a letter after it stays, so that Escape and then "bird" loses nothing. So Alt-B, which a Mac sends for Option-←, leaves a b. Other control characters are kept, as before.
 - **Does a quotation get … at a bracket that has a symbol beside it, as in "I did not (quite 🙂) kill the heron"?** We say yes, since it stops in the middle of a clause, though more than spaces and brackets come between the words. The same goes for a quotation mark or a line break.
+- **What becomes of an older ruling on 5, if the only 5 is in .5, which is now one word?** Rule 12 wants it gone, and rule 14 wants it kept. We say that it counts for nothing, and goes at the next deletion or fix, when I'm told.
 
 ## Rules that must always hold
-1. Every quotation is my own words, word for word, with the date of the entry that it came from. It has … wherever it stops in the middle of a clause, within README.md's limit on abbreviations.
+1. Every quotation is my own words, word for word, with the date of the entry that it came from. It keeps each number's sign and leading point, and has … wherever it stops in the middle of a clause, within README.md's limit on abbreviations.
 2. Two landmarks share a street only if I dreamed of both in one dream.
 3. When I delete an entry, everything that depended on it alone is gone, and no other entry is touched.
 4. A dream that I was told is saved, or was already saved, is never lost, even after a crash or with two windows open.
@@ -37,7 +38,8 @@
 - Closeness is the share of the dreams with either of two landmarks that have both. A landmark's neighborhood has its closest companion, and any other whose closeness is 60% or more. So a new entry can move landmarks.
 - Two places have drifted together if they were closer in the last 14 days, counting today, than before that. The pair comes from the newest dream that has one.
 - A street is named for an image from the first dream that its ends shared, and one that isn't a landmark if it can be. That may be a named phrase, but never one word of it.
-- A quotation that stops at a line break, a bracket or a quotation mark has … on that side, unless punctuation that ends a clause comes there too. A title's full stop doesn't end a sentence, even in "down Baker St. Then". Dotted letters are two or more single ones, so 3a.m. has them and Ph.D. doesn't. A number is quoted with its sign, as in -5, $5 or 50%. Runs of spaces are shown as one, a line break inside a quoted term as a space, and control characters as �, but the file keeps them.
+- A quotation that stops at a line break, a bracket or a quotation mark has … on that side, unless punctuation that ends a clause comes there too. A title's full stop doesn't end a sentence, even in "down Baker St. Then". Dotted letters are two or more single ones, so 3a.m. has them and Ph.D. doesn't. A long clause is never cut inside a number such as 3.5, 1,000 or 10:30. Runs of spaces are shown as one, a line break inside a quoted term as a space, and control characters as �, but the file keeps them.
+- A number is one word with its sign, currency and leading point, as in -5, –5, .5, -$5 or $-.50, if they follow a space, the start of a line, or an opening bracket or quotation mark. A mark such as ' or ” counts as opening unless it directly follows a word or the end of a sentence. The signs of 50%, 30° and 5€ are part of their words too.
 - The map draws only the streets between landmarks that are next to each other.
 - Before takeoff, a line of three or more words that isn't a command begins a dream. So does a line of one or two words that ends in `.`, `!`, `?` or `…`, unless it's a command but for those marks. That exception covers `Swim.`, `Look out!` and a landmark's name, but not the commands for rulings, so `Name tags.` begins a dream. In the air, such a line begins a held dream if only blank lines separate it from a dream that was saved or held, and otherwise isn't a command, even just after `keep` or `append`.
 - A dream ends at a blank line, at the end of the input, at a line that's just `swim`, `wake` or `quit`, or at one that begins with a date, even a mistyped one. Blank lines are skipped between a date that's alone on its line, even a mistyped one, and the dream's first words. An answer in place of those words is still an answer. A line that's just `cancel` drops the dream that's being typed, and not a held one. A dream that's dropped in that way doesn't make the next one wait.
@@ -48,7 +50,7 @@
 - A line that has nothing but keys' codes is a blank line, so it ends a dream.
 - A line that isn't UTF-8 is left out, and the program says so and prints it back. If it began with a date, the rest of its dream keeps that date, and a later dream with no date is held.
 - Deleting asks first, and an entry's number is never used again. An entry that has changed on disk since it was shown is kept. A dated line in place of the answer keeps the entry, and begins a dream. Any other line but yes just keeps it.
-- A fix splits words as the town does, so -5 is one word, and 3.5 and 10:30 are two each. Its word has to match character for character, so ' doesn't match ’. What goes in is a term, so it may be "Dr. Jones" or "my parents'", and any other punctuation means that the line isn't a fix. The entry's number may be typed as #3.
+- A fix splits words as the town does, so -5 and .5 are one word each, and 3.5 and 10:30 are two each. Its word has to match character for character, so ' doesn't match ’. What goes in is a term, so it may be "Dr. Jones" or "my parents'", and any other punctuation means that the line isn't a fix. The entry's number may be typed as #3.
 - A ruling that goes with a fix doesn't come back if the word is fixed back.
 - A fix whose word is typed with its mark, as in `fix 3 parnets' to parents'` or `fix 3 Mr. to Mrs.`, is refused with that reason, and begins no dream.
 - If I've landed, any change to the journal, even a fix, puts me back in the air.

@@ -41,7 +41,7 @@ An entry that you've since fixed or appended to no longer matches its old text, 
 ## Fixing a word
 `fix 3 hreon to heron` replaces that word wherever it stands in entry 3. It doesn't ask first. Once the fix is saved, you're told how many places changed, and shown the entry and the town's news. The town follows the fixed text at once.
 
-- The first is one whole word, spelled exactly as in the entry, capitals included. So `cat` doesn't match "Cat", "cats", "cat's" or "cat-flap".
+- The first is one whole word, spelled exactly as in the entry, capitals included. So `cat` doesn't match "Cat", "cats", "cat's" or "cat-flap", and `5` doesn't match -5, .5 or $5.
 - The second is one to four words, and goes in as you typed it, with single spaces. `fix` and `to` may be in capitals.
 - The spaces and marks around the word stay, so leave them out. `fix 3 parnets to parents` corrects "my parnets' house".
 - A fix is refused if there's no such entry, if the word isn't in it, or if the text would stay the same.
@@ -85,6 +85,7 @@ Any other line is taken as usual, so you can paste in many dreams and answer aft
 - **The first dream of a sitting is today's, unless it begins with something that's noticed as a date.** "Yesterday I was a wolf", `yesterday - a wolf` and `Christmas Eve:` aren't noticed. Nor, in any dream, is a slip that makes another real date, such as 2026 for 2027. So check the date that's shown when a dream is saved. To correct it, delete the entry and type it again.
 - **A first line that reads as a ruling or a fix needs `today:`.** "Name tags were everywhere" is a ruling, and "Fix 2 shelves to the wall" a fix, unless it has punctuation. That goes for the first line of each pasted paragraph, and for one such as "Swim to the far shore". Inside a dream, such a line is just text.
 - **Most abbreviations end a sentence, so a quotation can stop at one with no ….** "I met Prof. Lee on the ferry" is quoted as “Lee on the ferry”. The titles Mr., Mrs., Ms., Dr. and St. don't end one. Nor do dotted letters, such as a.m. or U.S., if the next word begins in lower case.
+- A number keeps its sign, currency and leading point where they follow a space, the start of a line, or an opening bracket or quotation mark. Anywhere else, as in `3–5` or `x=-5`, a dash or a point is punctuation, and a quotation may begin after it.
 - Rulings go by spelling and not by meaning, so `name may` counts every "may".
 - **The arrow, Home, End, Delete and similar keys move nothing.** Their codes are left out of every line, and you're shown the line as it was taken. So `I saw a hron`, ← three times and `e` is "I saw a hrone". Use Backspace as you type, or `fix` afterward. Codes that are already in an entry stay there.
 - Ctrl-C, or closing the window, loses a dream that's half typed or held.

@@ -22,6 +22,14 @@ test "copies that a journal already has stay, and the first of them has the drea
   expect journal == before and journal.entries.size == 2
 }
 
+test "a journal still opens if its ruling is on what's now only part of a number" {
+  entry = `{"number": 1, "date": "2027-01-06", "text": "Just .5 inchs."}`
+  var journal = json.decode_saved<Journal>(
+    `{"entries": [@], "next_number": 2, "rulings": [{"name": "5"}]}`.replace("@", entry)
+  )
+  expect journal.fix(Fix { number: 1, wrong: "inchs", right: "inches" }).lapsed == [:name("5")]
+}
+
 test "rulings are read back as they were typed" {
   journal = ruled(["Dr. Who, mom, ma"], [:name("dr. WHO"), :banish("Moms"), :join("ma", "mom")])
   expect json.decode_saved<Journal>(json.encode(journal)) == journal

@@ -74,16 +74,18 @@ fn choose_excerpt(text: Str, lexicon: Lexicon, key: Str) -> Excerpt {
   var first = center.first, last = center.last
   for limit in [Pause.conjunction, Pause.clause, Pause.sentence] {
     if last - first + 1 >= min_phrase_words { break }
-    while center.first - first < max_words_each_side
+    while (center.first - first < max_words_each_side or is_inside_number(text, spans, first))
         and Int(pause_before(text, spans, first)) < Int(limit) {
       first -= 1
     }
 
-    while last - center.last < max_words_each_side
+    while (last - center.last < max_words_each_side or is_inside_number(text, spans, last + 1))
         and Int(pause_before(text, spans, last + 1)) < Int(limit) {
       last += 1
     }
   }
+
+  prove 0 <= first <= center.first <= center.last <= last < spans.size
 
   start = if first < center.first and is_joiner(text, spans[first]) { first + 1 } else { first }
   Excerpt {
@@ -91,6 +93,15 @@ fn choose_excerpt(text: Str, lexicon: Lexicon, key: Str) -> Excerpt {
     is_cut_before: is_cut_before(text, spans, first) or is_interrupted_before(text, spans, start),
     is_cut_after: is_cut_before(text, spans, last + 1),
   }
+}
+
+// -3.5 and 1,000 are two words each, but either word alone would be another number.
+fn is_inside_number(text: Str, spans: [Span], at: Int) -> Bool {
+  if at == 0 or at == spans.size { return false }
+  var before = text[..spans[at - 1].end], after = text[spans[at].start..]
+  gap_before(text, spans, at) is "." | "," | ":"
+    and unicode.is_digit(before.next_back() else ' ')
+    and unicode.is_digit(after.next_char() else ' ')
 }
 
 fn is_cut_before(text: Str, spans: [Span], at: Int) -> Bool {

@@ -13,6 +13,7 @@ test "words keep their inner apostrophes and hyphens" {
   expect words_of("cafe\u{301} 101, дом") == ["cafe\u{301}", "101", "дом"]
   expect words_of("-$5, (30°) wolves--5 US$5 50%-off")
     == ["-$5", "30°", "wolves", "5", "US", "5", "50", "off"]
+  expect words_of(`said"-5" -. -$ --$5`) == ["said", "-5", "$5"]
   expect words_of(" ... ").is_empty()
 }
 
