@@ -1409,3 +1409,20 @@ test "a number keeps its beginning at the start of a dream" with scenarios {
       == ["$.50 bought the lake", "–5 was painted on the lake"]
   })
 }
+
+test "a street that's named for its ends spells them as the town does" with scenarios {
+  (earlier, later, ends, street) = each(
+    (
+      "Chris played tennis with penguins.",
+      "Chris was bad at tennis.",
+      ["chris", "tennis"],
+      "Chris-Tennis",
+    ),
+    ("Jones and the heron.", "Jones and the heron.", ["jones", "heron"], "Heron-Jones"),
+  )
+  with_tool(() => {
+    _ = sitting("2027-01-01: {earlier}\n\n2027-01-02: {later}")
+    shown = sitting("swim to {ends[0]}\nswim to {ends[1]}\nswim to {ends[0]}")
+    expect shown.count("above {street} Street,") == 2
+  })
+}
