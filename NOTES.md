@@ -24,6 +24,7 @@
 16. A fix that I'm told is saved is never lost, and one that's refused changes nothing.
 17. A dream with the same morning and exactly the same text as an entry isn't saved again, even from two windows.
 18. Entries that I already have stay as they are, even junk and copies, until I change them.
+19. A street's name spells its landmarks as the town does.
 
 ## Other rules
 - Words are matched by the rules of English. Case, possessives and most plurals don't matter, but tenses do. Numbers, single letters, the titles Mr, Mrs, Ms, Dr and St, and the words in src/common_words.txt aren't landmarks unless I name them, or join something to them. A common word isn't taken for a plural, so `name doe` doesn't count "does".
@@ -37,7 +38,7 @@
 - A landmark is in mist once it hasn't been dreamed for 14 days, and sunk at 30. A sunk one shows no phrases from the air, but can still be landed on.
 - Closeness is the share of the dreams with either of two landmarks that have both. A landmark's neighborhood has its closest companion, and any other whose closeness is 60% or more. So a new entry can move landmarks.
 - Two places have drifted together if they were closer in the last 14 days, counting today, than before that. The pair comes from the newest dream that has one.
-- A street is named for an image from the first dream that its ends shared, and one that isn't a landmark if it can be. That may be a named phrase, but never one word of it.
+- A street is named for an image from the first dream that its ends shared, but only one that isn't a landmark, and whose previous word is "a", "an", "the", "my" or "of". That may be a named phrase, but never one word of it. If there's none, the street is named for its ends, in the order of their singulars in lower case. So "Chris played tennis with penguins" gives Chris-Tennis Street, and not Played or Penguins Street.
 - A quotation that stops at a line break, a bracket or a quotation mark has … on that side, unless punctuation that ends a clause comes there too. A title's full stop doesn't end a sentence, even in "down Baker St. Then". Dotted letters are two or more single ones, so 3a.m. has them and Ph.D. doesn't. A long clause is never cut inside a number such as 3.5, 1,000 or 10:30. Runs of spaces are shown as one, a line break inside a quoted term as a space, and control characters as �, but the file keeps them.
 - A number is one word with its sign, currency and leading point, as in -5, –5, .5, -$5 or $-.50, if they follow a space, the start of a line, or an opening bracket or quotation mark. A mark such as ' or ” counts as opening unless it directly follows a word or the end of a sentence. The signs of 50%, 30° and 5€ are part of their words too.
 - The map draws only the streets between landmarks that are next to each other.

@@ -54,13 +54,12 @@ pub fn View.street_name(self, street: Street) -> Text {
     else => "Avenue"
   }
 
-  ends = [@key(street.from), @key(street.to)].sorted()
+  ends = [street.from, street.to].sorted_by(place => @key(place))
   signs = @passing_things(@town.dreams[street.dreams[0]].entry.text)
-  if signs.is_empty() {
-    return "{ends.map(key => @town.lexicon.name(key) else prose.capitalized(key)).join("-")} {kind}"
-  }
+  if signs.is_empty() { return "{ends.map(place => @name(place)).join("-")} {kind}" }
 
-  "{prose.capitalized(scenery.pick(signs.map(sign => sign[..]), ends.join(" ")))} {kind}"
+  seed = ends.map(place => @key(place)).join(" ")
+  "{prose.capitalized(scenery.pick(signs.map(sign => sign[..]), seed))} {kind}"
 }
 
 // The images that never became landmarks. Those after an article are seldom verbs.
