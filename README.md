@@ -95,7 +95,7 @@ Any other line is taken as usual, so you can paste in many dreams and answer aft
 
 ## What's proved, and what's tested
 Proved, for any journal:
-- **Quotations.** A quotation's phrase is an unbroken piece of an entry, and its date is that entry's. It begins and ends where words do, and includes the whole word or phrase of the image that it's about. Only tested: that it's about the landmark that it's shown with, and that … marks where it was cut.
+- **Quotations.** A quotation's phrase is an unbroken piece of an entry, and its date is that entry's. It begins and ends where words do, and includes the whole word or phrase of the image that it's about. Only tested: that it's about the landmark that it's shown with, that … marks where it was cut, and that its numbers are whole.
 - **Landmarks.** An image is a landmark exactly when two or more entries have it, as they're read under your rulings, and it's only one landmark. Its count of dreams is the number of those entries, and the date when it was last dreamed is the latest of theirs. It's in mist from 14 days after that, and sunk from 30.
 - **Streets.** Two landmarks have a street exactly when one entry has both of their images, and the street counts each such entry once. A landmark's list of streets has each of its streets once, and no others.
 - **The question.** The pair that's chosen has shared a dream in the last two weeks, and a larger part of their dreams than before. Its counts for both periods are right, and the dream that it points to is a recent one that has both. There's no pair only if no two places have drifted together. Only tested: which pair is chosen, when several have.
@@ -106,6 +106,7 @@ Proved, for any journal:
   - that appending takes no term away
   - what a landmark is called
 - **Holding.** Unless you answer for it, a dream is only saved under the date that it began with. If it has none, it's only saved under today, and only if no dream has been saved or held in the sitting. It's never saved under a future date, or one that's noticed as mistyped. Once a dream has been read to its end, it's saved or held, even if the save fails. `keep` only saves the oldest held dream's text, under the date that you gave. `keep` and `append` let go of nothing until a save has succeeded. Only tested: that a good date or answer is acted on, and that each held dream goes on waiting, through fixes and other commands, until it gets its own answer or is printed back.
+- **Copies.** A dream gets a new entry and number exactly when no entry has its morning and text. Otherwise nothing changes, and either way the journal then has it. Only tested: that you're told which entry, and that `append` then adds to it.
 - **Appending.** The entry keeps its number, its date and all of its old text, and the new paragraph follows that. No other entry changes. Only tested: that it's the entry of the dream just before.
 - **Fixing.** The entry keeps its number and its date, and no other entry changes. The mistyped word is replaced wherever it stands, the rest of the text stays, and the count of places is right. A fix is refused just if there's no such entry, the word isn't in it or the text would stay the same, and then nothing changes. It's only reported once a save has succeeded, and the journal is then read again.
 - **Saving.** A change to the journal takes the lock, reads and then saves, and only succeeds if the save did. Nothing else writes a file. Only tested: that the lock is held throughout, and that a dream is only called saved afterward.
@@ -113,6 +114,6 @@ Proved, for any journal:
 The proofs stop in three places:
 - **They stop short of the saved file.** They say what each change does to the journal in memory. Only tests show that a command makes just that change, and that the file then has it and keeps it, through crashes, power cuts, a failing disk and two windows at once.
 - **They stop short of the printed text.** Tests read the names, counts, dates and quotations back from what's printed, and the lines from the map, and compare them with a plain model of generated journals.
-- **They take an entry's words and date as given.** Where a word begins and ends is only tested, so it isn't proved that a fix or a quotation takes what you'd call whole words. Matching plurals, leaving out common words and finding where a term occurs are only tested too. So are reading a typed date, answer, ruling or fix, and telling which lines belong to a dream.
+- **They take an entry's words and date as given.** Where a word begins and ends is only tested, so it isn't proved that a fix or a quotation takes what you'd call whole words. Matching plurals, leaving out common words and finding where a term occurs are only tested too. So are leaving out the codes of keys, reading a typed date, answer, ruling or fix, and telling which lines belong to a dream.
 
 Neighborhoods, the layout, street names and swimming are only tested. The proofs don't rule out a crash. A journal's numbering is checked each time that it's read. A test also runs the built program on thirty years of dreams.

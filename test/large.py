@@ -3,7 +3,8 @@
 
 Each quotation that it prints is looked up in the entries of its date. It also pastes in a dream of
 very many paragraphs, each of which has to be appended or printed back. Each journal is visited with
-no rulings, and with two thousand, and then has a word fixed.
+no rulings, and with two thousand, and then has a word fixed. Last, dreams that a journal already has
+are piped in again, with a key pressed after every word.
 """
 import collections, datetime, itertools, json, os, random, re, subprocess, time
 
@@ -99,6 +100,25 @@ def fix(name, number):
         assert json.load(file) == expected
 
 
+def pipe_again(name, dreams):
+    """Pipes in the first dreams of a journal that has been visited."""
+    with open(f"{name}/journal.json") as file:
+        expected = json.load(file)
+
+    started = time.monotonic()
+    printed = subprocess.run(
+        [os.environ["PROGRAM"], "--journal", name, "--today", str(TODAY)],
+        input="\n\n".join(f"{date}: {text}" for date, text in dreams).replace(" ", "\x1b[1;5D "),
+        capture_output=True, text=True, check=True, timeout=120,
+    ).stdout
+    print(f"{name} again: {time.monotonic() - started:.1f} s")
+
+    assert re.findall(r"already in entry (\d+),", printed) == [str(n + 1) for n in range(len(dreams))]
+    assert printed.count("Key codes were left out") == len(dreams)
+    with open(f"{name}/journal.json") as file:
+        assert json.load(file) == expected
+
+
 def days_ago(days):
     return TODAY - datetime.timedelta(days)
 
@@ -113,3 +133,5 @@ visit("ruled-essays", [(days_ago(1), essay), (days_ago(0), essay)], rulings_for(
 fix("ruled-decades", 11000)
 fix("ruled-essays", 1)
 fix("ruled-essays", 2)  # This parts the words of every named phrase.
+pipe_again("decades", decades[:10])
+pipe_again("essays", [(days_ago(1), essay), (days_ago(0), essay)])
