@@ -153,9 +153,23 @@ fn expect_same_town(journal: Journal, model: Model) {
   }
 }
 
+const long_page_words = 200
+
+// Each fix can make a page four times as long, so in a long page it puts in just one word.
+fn Model.bounded(self, step: Step) -> Step {
+  if step is :fix_newest(wrong, right)
+      and @pages.last() is some(page)
+      and page.size > long_page_words {
+    return :fix_newest(wrong, [right[0]])
+  }
+
+  step
+}
+
 fn expect_as_modeled(steps: [Step]) {
   var journal = Journal.new(), model = Model {}
-  for step in steps {
+  for drawn in steps {
+    step = model.bounded(drawn)
     model.make(step)
     (apply(edit journal, step) catch Refusal(_) {}) catch FixRefusal(_) {}
     expect journal.entries.map(entry => entry.text) == model.pages.map(page => text_of(page))
