@@ -87,7 +87,11 @@ Any other line is taken as usual, so you can paste in many dreams and answer aft
 - **Most abbreviations end a sentence, so a quotation can stop at one with no ….** "I met Prof. Lee on the ferry" is quoted as “Lee on the ferry”. The titles Mr., Mrs., Ms., Dr. and St. don't end one. Nor do dotted letters, such as a.m. or U.S., if the next word begins in lower case.
 - A number keeps its sign, currency and leading point where they follow a space, the start of a line, or an opening bracket or quotation mark. Anywhere else, as in `3–5` or `x=-5`, a dash or a point is punctuation, and a quotation may begin after it.
 - Rulings go by spelling and not by meaning, so `name may` counts every "may".
-- **The arrow, Home, End, Delete and similar keys move nothing.** Their codes are left out of every line, and you're shown the line as it was taken. So `I saw a hron`, ← three times and `e` is "I saw a hrone". Use Backspace as you type, or `fix` afterward. Codes that are already in an entry stay there.
+- **The arrow, Home, End, Delete and similar keys move nothing.** Their codes are left out of every line, and you're shown the line as it was taken. So `I saw a hron`, ← three times and `e` is "I saw a hrone". Use Backspace as you type, or `fix` afterward. Escape is left out too, but a letter after it stays, so a Mac's Option-← leaves a b. Codes that are already in an entry stay there.
+- **A word that directly follows an emoji such as ❤️, ☀️ or ❄️ is taken for another word.** So "❤️heron" doesn't count for Heron, `fix` doesn't find it, and "☀️The" can raise a landmark.
+- **A soft hyphen, a non-breaking hyphen or the hyphen U+2010 splits a word in two.** So `fix 1 cat to dog` also changes a pasted "cat-flap" that has one.
+- A line that isn't UTF-8 is left out and printed back.
+- A ruling that goes with a fix doesn't come back if the word is fixed back.
 - Ctrl-C, or closing the window, loses a dream that's half typed or held.
 - A word recurs when it's in two entries, and not when it's repeated in one. Only dreaming of a landmark lifts its mist, and visiting doesn't. If no two places have drifted together lately, there's no question.
 - Words are matched by spelling and short lists. "Heroes" doesn't match "hero", "he leaves" matches "a leaf", and a well, or a friend called May or Will, isn't a landmark until you name it.
