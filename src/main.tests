@@ -1426,3 +1426,84 @@ test "a street that's named for its ends spells them as the town does" with scen
     expect shown.count("above {street} Street,") == 2
   })
 }
+
+test "before takeoff there are no streets and no landing, but the map takes off" with scenarios {
+  with_tool(() => {
+    shown = sitting("yesterday: A heron.\n\ntoday: A heron.\n\nstreets\ndive\nmap")
+    (_, some(in_the_air)) = shown.cut_text(
+      "Streets begin at landmarks. Swim to one first. There's nothing to land on here. "
+        + "You lean out of the window"
+    ) else panic("only the map takes off")
+    (description, some(map)) = in_the_air.cut_text("~ ~ ~") else panic("the map has a shore")
+    expect description.contains("Below you is Heron,") and map.contains("@Heron")
+  })
+}
+
+test "I can land through mist, and looking takes off again" with scenarios {
+  with_tool(() => {
+    shown = sitting("2026-12-20: A heron.\n\n2026-12-23: A heron.\n\nland on heron\nlook")
+    expect shown.contains("You sink through wet wisps, and touch down at Heron. It keeps 2 dreams.")
+    expect shown.contains("| A heron. You push off from the ground, and the air takes your weight.")
+  })
+}
+
+test "I can land on a sunk landmark, and read its newest dream first" with scenarios {
+  with_tool(() => {
+    expect sitting("2026-12-06: A heron.\n\n2026-12-07: A heron.\n\nland on heron").contains(
+      "You take a breath, dive into the white, and feel your way down to Heron. It keeps 2 dreams. "
+        + "Entry 2, 7 December 2026 | A heron. Entry 1, 6 December 2026 | A heron. You wake."
+    )
+  })
+}
+
+test "a street loses its name and a dream with the entry that it was named from" with scenarios {
+  with_tool(() => {
+    _ = sitting("2027-01-03: A heron, a piano and a tunnel.")
+    for day in 4..=6 { _ = sitting("2027-01-0{day}: Heron, piano.") }
+    (before, some(after)) = sitting("heron\npiano\ndelete entry 1\nY\nheron")
+        .cut_text("Entry 1 is deleted.")
+      else panic("the deletion is reported")
+    expect before.contains("Tunnel Avenue, which joins Heron to Piano and is paved with 4 dreams.")
+    expect after.contains(
+      "Heron-Piano Street, which joins Piano to Heron and is paved with 3 dreams."
+    )
+  })
+}
+
+test "the map counts the landmarks that are out of sight" with scenarios {
+  with_tool(() => {
+    _ = sitting(winter)
+    expect sitting("swim to heron\nmap")
+      .contains("Out of sight: 24 more. Type town for all. You wake.")
+  })
+}
+
+test "with no options, the journal is under XDG_DATA_HOME and not under HOME" with scenarios {
+  with_tool(() => {
+    folders = "HOME=/home/me XDG_DATA_HOME=/srv/dreams"
+    scenarios.main_host().edit_disk((edit disk) => {
+      disk.folders["/home/me"] = true
+      disk.folders["/srv/dreams"] = true
+    })
+
+    expect run_command(folders, input: "A heron stood there.\n\n").exit_code == 0
+    expect (read_file("/srv/dreams/dreamtown/journal.json") else "").contains(
+      "A heron stood there."
+    )
+    scenarios.main_host().edit_disk((edit disk) => {
+      names = disk.files.keys() + disk.folders.keys()
+      expect names.any(name => name.starts_with("/srv/dreams/"))
+      expect not names.any(name => name.starts_with("/home/me/"))
+    })
+
+    expect run_command(folders).stdout.contains("This morning's dream is written down.")
+  })
+}
+
+test "an impossible --today is refused, and saves nothing" with scenarios {
+  with_tool(() => {
+    outcome = run_command("--journal j --today 2027-13-01", input: "A heron stood there.\n\n")
+    expect outcome.exit_code == 2 and outcome.stderr.contains("--today must be a date")
+    expect outcome.stdout == "" and read_file("j/journal.json") is none
+  })
+}
