@@ -135,11 +135,11 @@ const beginning_bytes = 1000
 
 fn Draft.beginning(self) -> Text {
   start = @text.first_bytes(beginning_bytes)
-  rows = prose.wrap(unicode.words(start).join(" "), indent: "  | ")
+  rows = prose.with_margin(unicode.words(start).join(" "))
   if rows.size > 1 or start.size < @text.size { "{rows[0]}…" } else { rows[0] }
 }
 
 pub fn Draft.printed_back(self) -> List<Text> {
   dated = if @heading is :dated(date) { ", dated {prose.date(date)}," } else { "" }
-  ["", "This dream{dated} wasn't saved:"] + prose.wrap(@text, indent: "  | ")
+  ["", "This dream{dated} wasn't saved:"] + prose.with_margin(@text)
 }

@@ -28,7 +28,7 @@ pub fn landing(view: View, place: Place) -> Text {
 }
 
 pub fn entry(shown: Entry) -> List<Text> {
-  ["Entry {shown.number}, {prose.date(shown.date)}"] + prose.wrap(shown.text, indent: "  | ")
+  ["Entry {shown.number}, {prose.date(shown.date)}"] + prose.with_margin(shown.text)
 }
 
 pub fn below(view: View, spot: Spot, turn: Int) -> List<Text> {

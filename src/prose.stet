@@ -20,6 +20,9 @@ pub fn wrap(text: Str, indent: Str = "") -> List<Text> {
 expect wrap("one\ttwo\n\u{1b}[2J", "  ") == ["  one two", "  \u{fffd}[2J"]
 expect wrap("{"x".repeat(76)} a b") == ["{"x".repeat(76)} a", "b"]
 
+// Sets the writer's own text apart from the program's.
+pub fn with_margin(text: Str) -> List<Text> { wrap(text, indent: "  | ") }
+
 pub fn paragraphs(texts: [Text]) -> List<Text> { wrap(texts.join("\n\n")) }
 
 pub fn capitalized(word: Str) -> Text {

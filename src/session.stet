@@ -1,15 +1,15 @@
 // One sitting: reads the writer's lines, and answers each in whole lines.
-import io
 import system
 import time { Date }
 import unicode
 import zone
 import ./commands { Answer }
+import ./console { Input, Line, print, say }
 import ./dates
 import ./fixes { Fix, FixRefusal }
+import ./help
 import ./holding { Draft, Heading, Held, Holding }
 import ./journal { Entry, Fixed, Journal }
-import ./keys
 import ./narration
 import ./news
 import ./prose
@@ -20,66 +20,14 @@ import ./terms { Term }
 import ./town { Town }
 import ./view { View }
 
-const help = """
-  Type a dream in a few sentences, and end it with a blank line.
-  For another morning, begin it with a date, as in 2027-01-03: or yesterday:
-
-    swim              take off, or follow a street to somewhere new
-    swim to heron     make for a landmark
-    north, se, ...    take one stroke
-    look              look down again
-    streets           list every street from here
-    map               draw what's near
-    town              list the neighborhoods and their landmarks
-    land              touch down, and reread the dreams that built this place
-    journal           list your entries
-    read 3            read entry 3
-    delete 3          delete entry 3, and all that stood on it alone
-    wake              leave, with a question to take along
-
-  To correct a mistyped word:
-
-    fix 3 hreon to heron   replace that word wherever it stands in entry 3
-
-  The first is one whole word, spelled exactly as in the entry, capitals
-  included. The second is one to four words, and goes in as you type it. The
-  spaces and marks around the word stay. A fix is saved at once, without asking.
-  If a dream's first line reads as a fix, put today: before it.
-
-  Rulings say what counts as a landmark. A term is one to four words:
-
-    name black dog       make a term an image of its own, even a common word
-    banish annoyed       stop it from being a landmark or naming a street
-    join mother to mom   count the first term as the second
-    restore mother       remove that term's ruling
-    rulings              list your rulings
-
-  They go by spelling, so name may counts every "may". If a dream's first line
-  reads as a ruling, put today: before it.
-
-  A dream is held, and isn't saved yet, if its date is mistyped or in the
-  future, or if it has no date and follows another. Answer for the oldest:
-
-    keep today        save it as its own entry, for this morning
-    keep 2027-01-03   or for another, which may be keep yesterday
-    append            add it to the dream that you typed just before it
-    cancel            drop it
-
-  If you leave while any are held, they're printed back, and aren't saved.
-  """
-
-// A line that isn't UTF-8 is garbled. Its words are left out, but its date still counts.
-data Line { text: Text, is_garbled: Bool = false }
-
 pub type Session {
   folder: Path,
   fixed_date: Date?,
-  input: io.Reader,
+  input: Input,
   journal: Journal,
   view: View,
   swimmer: Swimmer,
   held: Holding,
-  unread_line: Line? = none,
   is_after_dream: Bool = false,  // Only blank lines have come since a dream was saved or held.
 }
   // The town that's shown is never older than the journal that was last read.
@@ -100,7 +48,7 @@ pub fn run(folder: Path, fixed_date: Date?) -> Ending {
   var session = Session {
     folder,
     fixed_date,
-    input: io.stdin(),
+    input: Input.new(),
     journal,
     view,
     swimmer: Swimmer.new(),
@@ -118,9 +66,9 @@ pub fn run(folder: Path, fixed_date: Date?) -> Ending {
 
 fn Session.converse(edit self) {
   @greet()
-  while @read_line() is some(line) {
+  while @input.read_line() is some(line) {
     @refresh() catch e {
-      @unread_line = line
+      @input.put_back(line)
       fail e
     }
 
@@ -135,7 +83,7 @@ fn Session.print_unsaved(self) {
   for held in @held.queue { print(held.draft.printed_back()) }
 
   // If the journal has failed, another dream's first line may have been read already.
-  line = @unread_line else return
+  line = @input.unread else return
   draft = match commands.parse(line.text, @view) {
     :dated_dream(date, text) => Draft { heading: :dated(date), text }
     :misdated_dream(text) => Draft { heading: :mistyped, text }
@@ -154,7 +102,7 @@ fn Session.answer(edit self, line: Line) -> Next {
   if command is not :nothing { @is_after_dream = false }
   match command {
     :nothing => return :stay
-    :help => Console.print(help)
+    :help => Console.print(help.text)
     :list_entries => @list_entries()
     :read_entry(number) => if @find_entry(number) is some(entry) { print(narration.entry(entry)) }
     :delete_entry(number) => @delete_entry(number)
@@ -187,33 +135,9 @@ fn Session.answer(edit self, line: Line) -> Next {
 
 fn Session.swim_to(edit self, name: Str) { print(@swimmer.make(:swim_to(name), @view)) }
 
-fn say(text: Str) { print(prose.wrap(text)) }
-
-fn print(lines: [Text]) {
-  for line in lines { Console.print(line) }
-}
-
 // The clock is read each time, since a window may be left open overnight.
 fn today(fixed_date: Date?) -> Date {
   fixed_date else zone.local(system.time_zone()).to_local(Clock.now()).date
-}
-
-fn Session.read_line(edit self) -> Line? {
-  if @unread_line.take() is some(line) { return line }
-  loop {
-    bytes = try @input.read_line()
-    typed = bytes.utf8_lossy()
-    text = keys.without_codes(typed)
-    if text != typed {
-      say("Key codes were left out of that line, so it was taken as:")
-      print(prose.wrap(text, indent: "  | "))
-    }
-
-    if bytes.utf8() is not none { return Line { text } }
-    say("That line isn't UTF-8, so it was left out. Please type it again:")
-    print(prose.wrap(text, indent: "  | "))
-    if dates.looks_dated(text) { return Line { text, is_garbled: true } }
-  }
 }
 
 // Another window may have written or deleted an entry.
@@ -378,7 +302,7 @@ fn say_still_held(reason: Str) { say("{reason}, so this dream is still held.") }
 fn Session.read_dream(edit self, start: Str, is_date_alone: Bool) -> Text? {
   var lines = List<Text>(), awaits_words = is_date_alone
   if not start.is_empty() { lines.push(start) }
-  while @read_line() is some(line) {
+  while @input.read_line() is some(line) {
     text = unicode.trim(line.text)
     if text.is_empty() and awaits_words { continue }
     if text.is_empty() { break }
@@ -389,7 +313,7 @@ fn Session.read_dream(edit self, start: Str, is_date_alone: Bool) -> Text? {
 
     // What passed for a date may have been all of the dream, as "May 1984." can be.
     if is_next or (awaits_words and commands.parse(text, @view) is :answer(_)) {
-      @unread_line = line
+      @input.put_back(line)
       break
     }
 
@@ -413,8 +337,8 @@ fn Session.delete_entry(edit self, number: Int) {
   entry = @find_entry(number) else return
   print(narration.entry(entry))
   say("Delete this entry for good? Type yes or no.")
-  reply = @read_line() else Line { text: "" }
-  if dates.looks_dated(reply.text) { @unread_line = reply }
+  reply = @input.read_line() else Line { text: "" }
+  if dates.looks_dated(reply.text) { @input.put_back(reply) }
   if reply.text.trim().lower_ascii() is not "yes" | "y" { return say("Entry {number} is kept.") }
 
   var lapsed = List<Ruling>()
