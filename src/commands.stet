@@ -1,9 +1,11 @@
 // Works out what a typed line means. Commands and dreams are typed in the same place, so a line is
-// a command only if all of it fits one.
+// a command only if all of it fits one. The rules for where a dream begins and ends come first, and
+// then the commands' grammar.
 import time { Date }
 import unicode
 import ./dates
 import ./fixes { Fix, FixRefusal }
+import ./holding { Draft }
 import ./layout { Direction }
 import ./rulings { Ruling }
 import ./swimmer { Move }
@@ -25,23 +27,52 @@ pub type Command =
   | move(Move)
   | leave
   | answer(Answer)
-  | dated_dream(Date, Text)
-  | misdated_dream(Text)
-  | sentence(Text)
+  | dream(opening: Draft)  // As much of it as its first line has.
   | unknown(Text)
 
 // What's to become of the oldest held dream. The date is none if it was mistyped.
 pub type Answer = keep(Date?) | append | cancel
 
+// Where the writer is as a line is typed. It's `after_dream`, in bed or in the air, if only blank
+// lines have come since a dream was saved or held.
+pub type Context = in_bed | in_the_air | after_dream
+
+// What a line means between dreams. One that's only a landmark's name makes for that landmark.
+pub fn interpret(line: Str, view: View, context: Context) -> Command {
+  match parse(line, view) {
+    :dream(opening) if begins_dream(opening, view, context) => :dream(opening)
+    :dream(Draft { text, .. }) | :unknown(text) => if view.find(text) is none {
+      :unknown(text)
+    } else {
+      :move(:swim_to(text))
+    }
+    command => command
+  }
+}
+
+fn begins_dream(opening: Draft, view: View, context: Context) -> Bool {
+  match opening.heading {
+    :dated(_) => true
+
+    // A landmark may be called May 1984, but that line may also be the rest of a dream.
+    :mistyped => context is :after_dream or view.find(opening.text) is none
+    :undated => context is not :in_the_air and view.find(opening.text) is none
+  }
+}
+
+// What a line reads as by its form, wherever it's typed.
 pub fn parse(line: Str, view: View) -> Command {
   text = unicode.trim(line)
-  if dates.read(text, view.today) is some((date, rest)) { return :dated_dream(date, rest) }
+  if dates.read(text, view.today) is some((date, rest)) {
+    return :dream(Draft { heading: :dated(date), text: rest })
+  }
+
   if parse_answer(text, view.today) is some(answer) { return :answer(answer) }
-  if dates.looks_dated(text) { return :misdated_dream(text) }
+  if dates.looks_dated(text) { return :dream(Draft { heading: :mistyped, text }) }
   if parse_ruling(text) is some(command) { return command }
   if parse_fix(text) is some(command) { return command }
-  parse_command(text, view)
-    else if is_sentence(text, view) { :sentence(text) } else { :unknown(text) }
+  if parse_command(text, view) is some(command) { return command }
+  if is_sentence(text, view) { :dream(Draft { heading: :undated, text }) } else { :unknown(text) }
 }
 
 // A shorter line is more likely a mistyped command, unless it ends as a sentence does.
@@ -59,6 +90,43 @@ fn is_sentence(text: Str, view: View) -> Bool {
     or (unmarked != text
       and parse_command(unmarked, view) is none
       and parse_answer(unmarked, view.today) is none)
+}
+
+// Whether a dream's first line has a date, and none of its words yet.
+pub fn is_date_alone(opening: Draft) -> Bool {
+  match opening.heading {
+    :dated(_) => opening.text.is_empty()
+    :mistyped => dates.is_alone(opening.text)
+    :undated => false
+  }
+}
+
+// `next` ends the dream, and is then taken as a line between dreams.
+pub type DreamLine = words(Text) | skipped | end | next | cancel
+
+// What a line means inside a dream, which `awaits_words` while it has only its date.
+pub fn interpret_in_dream(line: Str, view: View, awaits_words: Bool) -> DreamLine {
+  text = unicode.trim(line)
+  if text.is_empty() {
+    return if awaits_words { :skipped } else { :end }
+  }
+
+  if text.equals_no_case_ascii("cancel") { return :cancel }
+
+  // The blank line is easy to forget, and these are what would be typed after it.
+  if text.lower_ascii() is "swim" | "wake" | "quit" or dates.looks_dated(text) { return :next }
+
+  // What passed for a date may have been all of the dream, as "May 1984." can be.
+  if awaits_words and parse(text, view) is :answer(_) { :next } else { :words(text) }
+}
+
+// `next` means no, and is then taken as a line between dreams.
+pub type Reply = yes | no | next
+
+// What a line means in reply to a question, where only a date begins a dream.
+pub fn interpret_reply(line: Str) -> Reply {
+  if dates.looks_dated(line) { return :next }
+  if line.trim().lower_ascii() is "yes" | "y" { :yes } else { :no }
 }
 
 fn without_end_marks(text: Str) -> Str {

@@ -10,6 +10,32 @@ fn view(names: [Term] = []) -> View {
   )
 }
 
+fn sentence(text: Str) -> Command { :dream(Draft { heading: :undated, text }) }
+
+test "a line that reads as a dream begins one, unless it's a landmark or I'm in the air" {
+  town = view(["May 1984", "high school bus", "heron"])
+  for (line, contexts) in [
+    ("today: heron", copy Context.all[..]),
+    ("3/1: A fox.", copy Context.all[..]),
+    ("May 1984", [:after_dream]),
+    ("A fox sat down.", [:in_bed, :after_dream]),
+    ("high school bus", []),
+    ("heron", []),
+    ("swin", []),
+  ] {
+    otherwise: Command = if town.find(line) is none {
+      :unknown(line)
+    } else {
+      :move(:swim_to(line))
+    }
+
+    for context in Context.all {
+      meaning = interpret(line, town, context)
+      expect if contexts.has(context) { meaning is :dream(_) } else { meaning == otherwise }
+    }
+  }
+}
+
 test "moves can be worded in a few ways" {
   expect parse(each("NE", "swim northeast", " go ne "), view()) == :move(:stroke(:northeast))
   expect parse(each("swim heron", "Swim to the Heron", "look at heron"), view())
@@ -19,7 +45,7 @@ test "moves can be worded in a few ways" {
 
 test "a sentence that begins like a command is a sentence" {
   line = each("Swim class was canceled", "Go to the attic.", "Help me, she said", "At 3:15 I fell")
-  expect parse(line, view()) == :sentence(line)
+  expect parse(line, view()) == sentence(line)
 }
 
 const some_words: List<Str> = ["Falling", "again", "Mum’s", "teeth", "I", "ran", "夢", "Oh,"]
@@ -28,7 +54,7 @@ test "one or two words are a sentence just when they end like one" (first: u8, s
   var text = "{some_words[Int(first) % some_words.size]}"
   if second is some(choice) { text.add(" {some_words[Int(choice) % some_words.size]}") }
   for mark in [".", "!", "?", "…", "...", "?!"] {
-    expect parse("{text}{mark} ", view()) == :sentence("{text}{mark}")
+    expect parse("{text}{mark} ", view()) == sentence("{text}{mark}")
   }
 
   for mark in ["", ",", ":"] {
@@ -70,11 +96,12 @@ test "keep is an answer if something like a date follows it" {
 
 test "a dream may begin like an answer" {
   line = each("Keep running.", "Keep the sun.", "Keep January 3 free", "Cancel the wedding")
-  expect parse(line, view()) == :sentence(line)
+  expect parse(line, view()) == sentence(line)
 }
 
 test "a date before a colon begins a dream" {
-  expect parse("2027-01-03: wake", view()) == :dated_dream(samples.days_ago(3), "wake")
+  expect parse("2027-01-03: wake", view())
+    == :dream(Draft { heading: :dated(samples.days_ago(3)), text: "wake" })
 }
 
 test "a ruling keeps its terms as typed, and a join is split at the first to" {
@@ -97,7 +124,7 @@ test "a line with a longer term, or with punctuation, isn't a ruling" {
     "join mom to",
     "join mom to a very big black dog",
   )
-  expect parse(line, view()) == :sentence(line) and parse("name", view()) == :unknown("name")
+  expect parse(line, view()) == sentence(line) and parse("name", view()) == :unknown("name")
 }
 
 test "several words make a move if they're a landmark, or follow swim to" {
@@ -105,13 +132,13 @@ test "several words make a move if they're a landmark, or follow swim to" {
   move: Move = if line.starts_with("land") { :land_at("black dog") } else { :swim_to("black dog") }
   expect parse(line, view(["black dog"])) == :move(move)
   expect parse(line, view())
-    == if line.starts_with("swim to") { :move(move) } else { :sentence(line) }
-  expect parse("{line}.", view(["black dog"])) == :sentence("{line}.")
+    == if line.starts_with("swim to") { :move(move) } else { sentence(line) }
+  expect parse("{line}.", view(["black dog"])) == sentence("{line}.")
 }
 
 test "swim to takes four words, and no more" {
   expect parse("swim to the big old black dog", view()) == :move(:swim_to("big old black dog"))
-  expect parse("swim to a big old black dog", view()) is :sentence(_)
+  expect parse("swim to a big old black dog", view()) == sentence("swim to a big old black dog")
 }
 
 test "a landmark's name may begin with a word of the move" {
@@ -152,5 +179,5 @@ test "a line that's only like a fix is a sentence" {
     "fix # hreon to heron",
     "fix entry 2 hreon to heron",
   )
-  expect parse(line, view()) == :sentence(line) and parse("fix 2", view()) == :unknown("fix 2")
+  expect parse(line, view()) == sentence(line) and parse("fix 2", view()) == :unknown("fix 2")
 }

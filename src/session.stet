@@ -1,11 +1,9 @@
 // One sitting: reads the writer's lines, and answers each in whole lines.
 import system
 import time { Date }
-import unicode
 import zone
-import ./commands { Answer }
+import ./commands { Answer, Context }
 import ./console { Input, Line, print, say }
-import ./dates
 import ./fixes { Fix, FixRefusal }
 import ./help
 import ./holding { Draft, Heading, Held, Holding }
@@ -38,10 +36,10 @@ pub type Ending = all_saved | some_unsaved
 pub fn run(folder: Path, fixed_date: Date?) -> Ending {
   // Words only reach the journal, or leave the queue, by way of the claims on these functions.
   claim never uses Journal.add except [Session.save]
-  claim never uses Session.save except [Session.write_dream, Session.settle]
-  claim never uses Journal.append except [Session.settle]
+  claim never uses Session.save except [Session.write_dream, Session.apply_answer]
+  claim never uses Journal.append except [Session.apply_answer]
   claim never uses Journal.fix except [Session.fix]
-  claim never uses Holding.release except [Session.settle]
+  claim never uses Holding.release except [Session.apply_answer]
 
   journal = storage.load(folder)
   view = View.of(journal.entries, today(fixed_date), journal.rulings)
@@ -72,7 +70,7 @@ fn Session.converse(edit self) {
       fail e
     }
 
-    if @answer(line) is :leave { break }
+    if @handle_line(line) is :leave { break }
   }
 
   @refresh()
@@ -84,21 +82,13 @@ fn Session.print_unsaved(self) {
 
   // If the journal has failed, another dream's first line may have been read already.
   line = @input.unread else return
-  draft = match commands.parse(line.text, @view) {
-    :dated_dream(date, text) => Draft { heading: :dated(date), text }
-    :misdated_dream(text) => Draft { heading: :mistyped, text }
-    :sentence(text) => Draft { heading: :undated, text }
-    else => return
-  }
-
-  print(draft.printed_back())
+  if commands.parse(line.text, @view) is :dream(opening) { print(opening.printed_back()) }
 }
 
 type Next = stay | leave
 
-fn Session.answer(edit self, line: Line) -> Next {
-  command = commands.parse(line.text, @view)
-  is_after_dream = @is_after_dream
+fn Session.handle_line(edit self, line: Line) -> Next {
+  command = commands.interpret(line.text, @view, @context())
   if command is not :nothing { @is_after_dream = false }
   match command {
     :nothing => return :stay
@@ -113,17 +103,10 @@ fn Session.answer(edit self, line: Line) -> Next {
     :list_rulings => @list_rulings()
     :move(move) => print(@swimmer.make(move, @view))
     :leave => return :leave
-    :answer(answer) => @settle(answer)
-    :dated_dream(date, _) if line.is_garbled => @write_garbled_dream(:dated(date))
-    :misdated_dream(_) if line.is_garbled => @write_garbled_dream(:mistyped)
-    :dated_dream(date, start) => @write_dream(:dated(date), start, is_date_alone: start.is_empty())
-
-    // A landmark may be called May 1984, but that line may also be the rest of a dream.
-    :misdated_dream(name) if not is_after_dream and @view.find(name) is not none => @swim_to(name)
-    :misdated_dream(start) => @write_dream(:mistyped, start, is_date_alone: dates.is_alone(start))
-    :sentence(name) | :unknown(name) if @view.find(name) is not none => @swim_to(name)
-    :sentence(start) if @swimmer.spot() is none or is_after_dream => @write_dream(:undated, start)
-    :sentence(_) | :unknown(_) => {
+    :answer(answer) => @apply_answer(answer)
+    :dream(opening) if line.is_garbled => @write_garbled_dream(opening.heading)
+    :dream(opening) => @write_dream(opening, commands.is_date_alone(opening))
+    :unknown(_) => {
       say("That isn't a command. Type help, or put today: before it if it's a dream.")
       @ask_for_an_answer()
     }
@@ -133,7 +116,15 @@ fn Session.answer(edit self, line: Line) -> Next {
   :stay
 }
 
-fn Session.swim_to(edit self, name: Str) { print(@swimmer.make(:swim_to(name), @view)) }
+fn Session.context(self) -> Context {
+  if @is_after_dream {
+    :after_dream
+  } else if @swimmer.spot() is none {
+    :in_bed
+  } else {
+    :in_the_air
+  }
+}
 
 // The clock is read each time, since a window may be left open overnight.
 fn today(fixed_date: Date?) -> Date {
@@ -169,10 +160,10 @@ fn Session.greet(self) {
   Console.print("")
 }
 
-fn Session.write_dream(edit self, heading: Heading, start: Str, is_date_alone: Bool = false) {
+fn Session.write_dream(edit self, opening: Draft, is_date_alone: Bool) {
   // Unasked, a dream is only saved under its own date, or under today if it follows no other.
   claim before Session.save(_, date, _) {
-    not date.is_after(old @view.today) and match heading {
+    not date.is_after(old @view.today) and match opening.heading {
       :dated(typed) => date == typed
       :mistyped => false
       :undated => date == old @view.today and not old @held.has_dreamed
@@ -188,14 +179,14 @@ fn Session.write_dream(edit self, heading: Heading, start: Str, is_date_alone: B
   }
 
   say("(Go on, or end with a blank line. To drop this dream, type cancel.)")
-  match (@read_dream(start, is_date_alone), @held.morning(heading, @view.today)) {
+  match (@read_dream(opening.text, is_date_alone), @held.morning(opening.heading, @view.today)) {
     (none, _) => {
       @held.note_dropped()
       say("Nothing was written down.")
     }
     (some(text), some(date)) => {
       entry = @save(date, text) catch e {
-        @held.hold(Draft { heading, text })  // It's printed back on the way out.
+        @held.hold(Draft { ..opening, text })  // It's printed back on the way out.
         fail e
       }
 
@@ -204,7 +195,7 @@ fn Session.write_dream(edit self, heading: Heading, start: Str, is_date_alone: B
       @tell_news()
     }
     (some(text), none) => {
-      @held.hold(Draft { heading, text })
+      @held.hold(Draft { ..opening, text })
       @is_after_dream = true
       print(@held.notice(@view.today))
     }
@@ -215,7 +206,7 @@ fn Session.write_dream(edit self, heading: Heading, start: Str, is_date_alone: B
 
 fn Session.write_garbled_dream(edit self, heading: Heading) {
   @held.note_garbled()
-  @write_dream(heading, "")
+  @write_dream(Draft { heading, text: "" }, is_date_alone: false)
 }
 
 fn Session.save(self, date: Date, text: Str) -> Entry {
@@ -232,7 +223,7 @@ fn Session.save(self, date: Date, text: Str) -> Entry {
 
 fn Session.ask_for_an_answer(self) { print(@held.prompt(@view.today)) }
 
-fn Session.settle(edit self, answer: Answer) {
+fn Session.apply_answer(edit self, answer: Answer) {
   // The oldest dream goes just where the answer says, and never to a morning that hasn't come.
   claim before Session.save(_, date, text) {
     answer == :keep(date)
@@ -303,22 +294,19 @@ fn Session.read_dream(edit self, start: Str, is_date_alone: Bool) -> Text? {
   var lines = List<Text>(), awaits_words = is_date_alone
   if not start.is_empty() { lines.push(start) }
   while @input.read_line() is some(line) {
-    text = unicode.trim(line.text)
-    if text.is_empty() and awaits_words { continue }
-    if text.is_empty() { break }
-    if text.equals_no_case_ascii("cancel") { return none }
-
-    // The blank line is easy to forget, and these are what would be typed after it.
-    is_next = text.lower_ascii() is "swim" | "wake" | "quit" or dates.looks_dated(text)
-
-    // What passed for a date may have been all of the dream, as "May 1984." can be.
-    if is_next or (awaits_words and commands.parse(text, @view) is :answer(_)) {
-      @input.put_back(line)
-      break
+    match commands.interpret_in_dream(line.text, @view, awaits_words) {
+      :words(text) => {
+        lines.push(text)
+        awaits_words = false
+      }
+      :skipped => {}
+      :end => break
+      :next => {
+        @input.put_back(line)
+        break
+      }
+      :cancel => return none
     }
-
-    lines.push(text)
-    awaits_words = false
   }
 
   if lines.is_empty() { none } else { lines.join("\n") }
@@ -337,9 +325,7 @@ fn Session.delete_entry(edit self, number: Int) {
   entry = @find_entry(number) else return
   print(narration.entry(entry))
   say("Delete this entry for good? Type yes or no.")
-  reply = @input.read_line() else Line { text: "" }
-  if dates.looks_dated(reply.text) { @input.put_back(reply) }
-  if reply.text.trim().lower_ascii() is not "yes" | "y" { return say("Entry {number} is kept.") }
+  if not @hears_yes() { return say("Entry {number} is kept.") }
 
   var lapsed = List<Ruling>()
   outcome = storage.change(@folder, (edit journal) => {
@@ -355,6 +341,13 @@ fn Session.delete_entry(edit self, number: Int) {
   say("Entry {number} {outcome}.")
   say_lapsed(lapsed)
   @tell_news()
+}
+
+fn Session.hears_yes(edit self) -> Bool {
+  line = @input.read_line() else return false
+  reply = commands.interpret_reply(line.text)
+  if reply is :next { @input.put_back(line) }
+  reply is :yes
 }
 
 fn say_lapsed(lapsed: [Ruling]) {
