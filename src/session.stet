@@ -1,4 +1,6 @@
 // One sitting: reads the writer's lines, and answers each in whole lines.
+part session/dreams, session/changes
+
 import system
 import time { Date }
 import zone
@@ -158,258 +160,6 @@ fn Session.greet(self) {
   }
 
   Console.print("")
-}
-
-fn Session.write_dream(edit self, opening: Draft, is_date_alone: Bool) {
-  // Unasked, a dream is only saved under its own date, or under today if it follows no other.
-  claim before Session.save(_, date, _) {
-    not date.is_after(old @view.today) and match opening.heading {
-      :dated(typed) => date == typed
-      :mistyped => false
-      :undated => date == old @view.today and not old @held.has_dreamed
-    }
-  }
-
-  claim if Session.save returned _ { @held.has_dreamed }
-
-  // Whatever fails, the words that were read are saved or held.
-  claim after Session.read_dream(_, _, _) returned some(words) {
-    (any Session.save(_, _, text) returned _ { text == words })
-      or any Holding.hold(_, draft) returned _ { draft.text == words }
-  }
-
-  say("(Go on, or end with a blank line. To drop this dream, type cancel.)")
-  match (@read_dream(opening.text, is_date_alone), @held.morning(opening.heading, @view.today)) {
-    (none, _) => {
-      @held.note_dropped()
-      say("Nothing was written down.")
-    }
-    (some(text), some(date)) => {
-      entry = @save(date, text) catch e {
-        @held.hold(Draft { ..opening, text })  // It's printed back on the way out.
-        fail e
-      }
-
-      @held.note_saved(entry)
-      @is_after_dream = true
-      @tell_news()
-    }
-    (some(text), none) => {
-      @held.hold(Draft { ..opening, text })
-      @is_after_dream = true
-      print(@held.notice(@view.today))
-    }
-  }
-
-  @ask_for_an_answer()
-}
-
-fn Session.write_garbled_dream(edit self, heading: Heading) {
-  @held.note_garbled()
-  @write_dream(Draft { heading, text: "" }, is_date_alone: false)
-}
-
-fn Session.save(self, date: Date, text: Str) -> Entry {
-  claim if succeeds { storage.change returned _ }
-  claim before Journal.add(_, morning, words) { morning == date and words == text }
-
-  // The journal is saved even for a copy, since the run that wrote its entry may have stopped
-  // before that was safe from a power cut.
-  added = storage.change(@folder, (edit journal) => journal.add(date, text))
-  outcome = if added.is_new { "Saved as" } else { "That dream is already in" }
-  say("{outcome} entry {added.entry.number}, {prose.date(added.entry.date)}.")
-  added.entry
-}
-
-fn Session.ask_for_an_answer(self) { print(@held.prompt(@view.today)) }
-
-fn Session.apply_answer(edit self, answer: Answer) {
-  // The oldest dream goes just where the answer says, and never to a morning that hasn't come.
-  claim before Session.save(_, date, text) {
-    answer == :keep(date)
-      and not date.is_after(old @view.today)
-      and (old @held.queue).first()?.draft.text == text
-  }
-
-  claim before Session.append(_, held) { answer is :append and (old @held.queue).first() == held }
-
-  // It's held until it has been saved, unless I drop it.
-  claim before Holding.release(_, _) {
-    answer is :cancel or Session.save returned _ or Session.append returned some(_)
-  }
-
-  oldest = @held.queue.first() else return say("No dream is held, so there's nothing to answer.")
-  match answer {
-    :keep(none) => say_still_held("That isn't a date like {@view.today}")
-    :keep(some(date)) if date.is_after(@view.today) =>
-      say_still_held("{prose.date(date)} hasn't come yet")
-    :keep(some(date)) => {
-      @held.release(:saved(@save(date, oldest.draft.text)))
-      @tell_news()
-    }
-    :append => if @append(oldest) is some(entry) {
-      @held.release(:saved(entry))
-      @tell_news()
-    }
-    :cancel => {
-      @held.release(:dropped)
-      say("That dream is dropped.")
-    }
-  }
-
-  @ask_for_an_answer()
-}
-
-// If the dream can't be appended, this says why and returns none.
-fn Session.append(edit self, oldest: Held) -> Entry? {
-  claim if succeeds and result is not none { storage.change returned _ }
-  claim before Journal.append(_, entry, words) {
-    oldest.previous == :saved(entry) and words == oldest.draft.text
-  }
-
-  match oldest.previous {
-    none => say_still_held("No dream was typed before it in this sitting")
-    some(:dropped) => say_still_held("The dream before it was dropped or empty")
-    some(:held) => panic("older dreams are answered first")
-    some(:saved(entry)) => {
-      longer = storage.change(@folder, (edit journal) => journal.append(entry, oldest.draft.text))
-      if longer is some(now) {
-        @held.note_changed(entry, now)
-        say("Added to entry {entry.number}, {prose.date(entry.date)}.")
-        return longer
-      }
-
-      outcome = if @journal.find(entry.number) is none { "been deleted" } else { "changed on disk" }
-      say_still_held("Entry {entry.number} has {outcome}")
-    }
-  }
-
-  none
-}
-
-fn say_still_held(reason: Str) { say("{reason}, so this dream is still held.") }
-
-// Returns none if the dream is empty or canceled.
-fn Session.read_dream(edit self, start: Str, is_date_alone: Bool) -> Text? {
-  var lines = List<Text>(), awaits_words = is_date_alone
-  if not start.is_empty() { lines.push(start) }
-  while @input.read_line() is some(line) {
-    match commands.interpret_in_dream(line.text, @view, awaits_words) {
-      :words(text) => {
-        lines.push(text)
-        awaits_words = false
-      }
-      :skipped => {}
-      :end => break
-      :next => {
-        @input.put_back(line)
-        break
-      }
-      :cancel => return none
-    }
-  }
-
-  if lines.is_empty() { none } else { lines.join("\n") }
-}
-
-fn Session.delete_entry(edit self, number: Int) {
-  // Once the deletion is saved, the town is rebuilt from the file.
-  claim if succeeds {
-    after storage.change(_, _) returned _ { Session.refresh returned _ }
-  }
-
-  // If a deletion failed at its last step, the entry looks gone, but a power cut would bring it
-  // back.
-  if @journal.find(number) is none { storage.sync(@folder) }
-
-  entry = @find_entry(number) else return
-  print(narration.entry(entry))
-  say("Delete this entry for good? Type yes or no.")
-  if not @hears_yes() { return say("Entry {number} is kept.") }
-
-  var lapsed = List<Ruling>()
-  outcome = storage.change(@folder, (edit journal) => {
-    if journal.remove(entry) is some(gone) {
-      lapsed = gone
-      return "is deleted"
-    }
-
-    if journal.find(number) is none { return "was already deleted" }
-    "has changed since it was shown, so it's kept"
-  })
-
-  say("Entry {number} {outcome}.")
-  say_lapsed(lapsed)
-  @tell_news()
-}
-
-fn Session.hears_yes(edit self) -> Bool {
-  line = @input.read_line() else return false
-  reply = commands.interpret_reply(line.text)
-  if reply is :next { @input.put_back(line) }
-  reply is :yes
-}
-
-fn say_lapsed(lapsed: [Ruling]) {
-  for ruling in lapsed {
-    say("A ruling goes with it, as it mentions a term that's now in no entry: {ruling}")
-  }
-}
-
-fn Session.fix(edit self, fix: Fix) {
-  claim before Journal.fix(_, made) { made == fix }
-
-  // It's only reported once it's saved, and the town is then rebuilt from the file.
-  claim before say_fixed(_) { storage.change returned _ }
-  claim if succeeds {
-    after storage.change(_, _) returned _ { Session.refresh returned _ }
-  }
-
-  fixed = storage.change(@folder, (edit journal) => journal.fix(fix)) catch FixRefusal(reason) {
-    return @refuse(reason)
-  }
-
-  @held.note_changed(fixed.was, fixed.now)
-  say_fixed(fixed)
-  @tell_news()
-}
-
-fn say_fixed(fixed: Fixed) {
-  say("Fix saved: {fixed.places.with_noun("place", "places")} changed.")
-  print(narration.entry(fixed.now))
-  say_lapsed(fixed.lapsed)
-}
-
-fn Session.rule(edit self, ruling: Ruling) {
-  claim before Session.confirm(_, _) { storage.change returned _ }
-
-  storage.change(@folder, (edit journal) => journal.rule(ruling)) catch Refusal(reason) {
-    return @refuse(reason)
-  }
-
-  @confirm("Ruling saved: {ruling}")
-}
-
-fn Session.restore(edit self, term: Term) {
-  claim before Session.confirm(_, _) { storage.change returned _ }
-
-  ruling = storage.change(@folder, (edit journal) => journal.restore(term)) catch Refusal(reason) {
-    return @refuse(reason)
-  }
-
-  @confirm("Ruling removed: {ruling}")
-}
-
-fn Session.confirm(edit self, done: Str) {
-  say(done)
-  @tell_news()
-}
-
-fn Session.refuse(self, reason: any Shown) {
-  // If the same command failed earlier at its last step, it looks done, but a power cut would undo
-  // it.
-  storage.sync(@folder)
-  say("{reason}, so nothing has changed.")
 }
 
 fn Session.list_rulings(self) {
