@@ -16,20 +16,24 @@ fn Session.delete_entry(edit self, number: Int) {
   say("Delete this entry for good? Type yes or no.")
   if not @hears_yes() { return say("Entry {number} is kept.") }
 
-  var lapsed = List<Ruling>()
-  outcome = storage.change(@folder, (edit journal) => {
-    if journal.remove(entry) is some(gone) {
-      lapsed = gone
-      return "is deleted"
+  match storage.change(@folder, (edit journal) => delete_shown(edit journal, entry)) {
+    :deleted(lapsed) => {
+      say("Entry {number} is deleted.")
+      say_lapsed(lapsed)
     }
+    :already_deleted => say("Entry {number} was already deleted.")
+    :changed => say("Entry {number} has changed since it was shown, so it's kept.")
+  }
 
-    if journal.find(number) is none { return "was already deleted" }
-    "has changed since it was shown, so it's kept"
-  })
-
-  say("Entry {number} {outcome}.")
-  say_lapsed(lapsed)
   @tell_news()
+}
+
+// Another window may have deleted or changed the entry while the question waited.
+type Deletion = deleted(lapsed: List<Ruling>) | already_deleted | changed
+
+fn delete_shown(edit journal: Journal, shown: Entry) -> Deletion {
+  if journal.remove(shown) is some(lapsed) { return :deleted(lapsed) }
+  if journal.find(shown.number) is none { :already_deleted } else { :changed }
 }
 
 fn Session.hears_yes(edit self) -> Bool {

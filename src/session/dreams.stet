@@ -80,8 +80,8 @@ fn Session.save(self, date: Date, text: Str) -> Entry {
   // The journal is saved even for a copy, since the run that wrote its entry may have stopped
   // before that was safe from a power cut.
   added = storage.change(@folder, (edit journal) => journal.add(date, text))
-  outcome = if added.is_new { "Saved as" } else { "That dream is already in" }
-  say("{outcome} entry {added.entry.number}, {prose.date(added.entry.date)}.")
+  entry = "entry {added.entry.number}, {prose.date(added.entry.date)}"
+  say(if added.is_new { "Saved as {entry}." } else { "That dream is already in {entry}." })
   added.entry
 }
 
@@ -143,8 +143,11 @@ fn Session.append(edit self, oldest: Held) -> Entry? {
         return longer
       }
 
-      outcome = if @journal.find(entry.number) is none { "been deleted" } else { "changed on disk" }
-      say_still_held("Entry {entry.number} has {outcome}")
+      if @journal.find(entry.number) is none {
+        say_still_held("Entry {entry.number} has been deleted")
+      } else {
+        say_still_held("Entry {entry.number} has changed on disk")
+      }
     }
   }
 
