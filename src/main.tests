@@ -2,26 +2,61 @@
 import sim
 import tasks
 import server/scenarios {
-  becomes_true, check_all_or_nothing, check_concurrent, read_file, power_loss, run_command,
-  set_disk_fault, start_command, write_file,
+  HostProcess, becomes_true, check_all_or_nothing, check_concurrent, read_file, power_loss,
+  run_command, set_disk_fault, start_command, write_file,
+}
+import ./end_to_end/dreams {
+  black_dogs, fox_in_two_paragraphs, mistyped_heron, mom_and_mother, two_herons, winter,
+  wolf_in_two_paragraphs,
 }
 import ./samples
-import ./sittings { Model, Step }
+import ./end_to_end/sitting_model { Model, Step }
 
-const arguments = "--journal j --today 2027-01-06"
+pub const arguments = "--journal j --today 2027-01-06"
+pub const journal_path = "j/journal.json"
 
-fn with_tool(scene: fn()) {
+// For a second journal, to compare the first with.
+pub const control_arguments = "--journal control --today 2027-01-06"
+
+pub fn with_tool(scene: fn()) {
   scenarios.run(main, autostart: false, settings: ["TZ=UTC"], scene)
 }
 
 // Types the lines in one sitting, and returns what's printed, with the wrapping undone.
-fn sitting(input: Str, exit_code: Int = 0) -> Text {
+pub fn sitting(input: Str, exit_code: Int = 0) -> Text {
   outcome = run_command(arguments, input: input)
   expect outcome.exit_code == exit_code and outcome.stderr == ""
   unwrapped(outcome.stdout)
 }
 
-fn unwrapped(shown: Str) -> Text { shown.words().list().join(" ") }
+pub fn unwrapped(shown: Str) -> Text { shown.words().list().join(" ") }
+
+// Begins a sitting, and leaves it waiting once it has printed `until`.
+pub fn open_window(input: Str, until: Str) -> HostProcess {
+  window = start_command(arguments)
+  window.type_text(input)
+  expect becomes_true(1s, () => window.stdout().contains(until))
+  window
+}
+
+// Types the lines and then wake, and returns the exit code.
+pub fn close_window(window: HostProcess, input: Str) -> Int? {
+  window.type_text("{input}\nwake\n")
+  window.wait_for_exit(1m)
+}
+
+pub fn saved_journal() -> Text? { read_file(journal_path) }
+
+// The names that `town` lists in a new sitting, in alphabetical order.
+pub fn landmarks() -> List<Text> {
+  shown = run_command(arguments, input: "town").stdout
+  var names = List<Text>()
+  for line in shown.lines().filter(line => line.starts_with("  ")) {
+    for name in (line.cut(':').1 else line).split(',') { names.push(name.trim()) }
+  }
+
+  names.sorted()
+}
 
 test "a dream is there to read in the next sitting" with scenarios {
   with_tool(() => {
@@ -47,7 +82,7 @@ test "typos, canceled dreams and dreams of the future aren't saved" with scenari
     expect sitting("3/1/27: A heron.", exit_code: 1).contains("That isn't a date")
     expect sitting("delete entry 1").contains("There's no entry 1.")
     expect run_command(arguments, input: [0xff, '\n']).stdout.contains("isn't UTF-8")
-    expect read_file("j/journal.json") is none
+    expect saved_journal() is none
   })
 }
 
@@ -57,7 +92,7 @@ test "a dream with a mistyped date is held whole, and isn't filed under today" w
     dream = "{start}A wolf came in.\nIt wore my coat."
     expect sitting(dream, exit_code: 1)
       .contains("That isn't a date like 2027-01-06, followed by a colon")
-    expect read_file("j/journal.json") is none
+    expect saved_journal() is none
 
     // After today:, such words are just part of the dream.
     expect sitting("today: {dream}\n\nread 1")
@@ -83,9 +118,7 @@ test "a dream with a bad date is taken whole, and then asked about" with scenari
       ("2027-01-O3", "That isn't a date", "2027-01-O3: A wolf came in."),
       ("2027-01-07", "hasn't come yet", "A wolf came in."),
     )
-    window = start_command(arguments)
-    window.type_text("{date}: A wolf came in.\n")
-    expect becomes_true(1s, () => window.stdout().contains("Go on"))
+    window = open_window("{date}: A wolf came in.\n", until: "Go on")
 
     window.type_text("It sat.\n\n")
     expect becomes_true(1s, () => window.stdout().contains("Which morning"))
@@ -93,17 +126,14 @@ test "a dream with a bad date is taken whole, and then asked about" with scenari
     expect shown.contains(reason)
     expect shown.contains("isn't saved yet. The held dream begins: | {text} It sat. Which morning")
 
-    window.type_text("Keep YESTERDAY\nwake\n")
-    expect window.wait_for_exit(1m) == 0
+    expect close_window(window, "Keep YESTERDAY") == 0
     expect sitting("journal").contains("Entry 1, 5 January 2027 | {text} | It sat. You wake.")
   })
 }
 
-const wolf_dream = "2027-01-03: A wolf stood at the gate.\n\nThen the wolf ate my coat.\n\n"
-
 test "a second paragraph isn't taken for a dream of today's" with scenarios {
   with_tool(() => {
-    shown = unwrapped(run_command(arguments, input: "{wolf_dream}town").stdout)
+    shown = unwrapped(run_command(arguments, input: "{wolf_in_two_paragraphs}town").stdout)
     expect not shown.contains("Wolf") and shown.contains("isn't saved yet")
     expect sitting("journal")
       .contains("help.) Entry 1, 3 January 2027 | A wolf stood at the gate. You wake.")
@@ -112,7 +142,7 @@ test "a second paragraph isn't taken for a dream of today's" with scenarios {
 
 test "a held dream that's kept for today is its own entry" with scenarios {
   with_tool(() => {
-    expect sitting("{wolf_dream}keep today")
+    expect sitting("{wolf_in_two_paragraphs}keep today")
       .contains("Saved as entry 2, 6 January 2027. Wolf rises from the water. You wake.")
     expect sitting("read 2").contains("Entry 2, 6 January 2027 | Then the wolf ate my coat. You")
   })
@@ -120,14 +150,14 @@ test "a held dream that's kept for today is its own entry" with scenarios {
 
 test "help explains holding, and held dreams wait for it" with scenarios {
   with_tool(() => {
-    shown = sitting("{wolf_dream}help\nappend")
+    shown = sitting("{wolf_in_two_paragraphs}help\nappend")
     expect shown.contains("A dream is held, and isn't saved yet, if") and shown.contains("Added to")
   })
 }
 
 test "a paragraph that's appended is part of one dream" with scenarios {
   with_tool(() => {
-    expect sitting("{wolf_dream}append\ntown")
+    expect sitting("{wolf_in_two_paragraphs}append\ntown")
       .contains("Added to entry 1, 3 January 2027. There's only open water")
     expect sitting("journal\ntown").contains(
       "help.) Entry 1, 3 January 2027 | A wolf stood at the gate. | | Then the wolf ate my coat. "
@@ -149,11 +179,9 @@ test "a line that only looked dated can be put back, and the town's news is told
   })
 }
 
-const fox_dream = "2027-01-02: A fox sat down.\n\nIt had my keys.\n\n"
-
 test "held paragraphs wait for their answers while the paste goes on" with scenarios {
   with_tool(() => {
-    paste = "{fox_dream}It ran off with them.\n\n2027-01-04: A whale sang.\n\n"
+    paste = "{fox_in_two_paragraphs}It ran off with them.\n\n2027-01-04: A whale sang.\n\n"
     rest = if each(true, false) {
       _ = sitting("{paste}append\nappend")
       "| | It had my keys. | | It ran off with them. "
@@ -186,7 +214,7 @@ test "append doesn't reach past a date that got no words" with scenarios {
 
 test "nothing is appended to an entry that's deleted" with scenarios {
   with_tool(() => {
-    shown = sitting("{fox_dream}delete 1\nyes\nappend\njournal\ncancel\nappend")
+    shown = sitting("{fox_in_two_paragraphs}delete 1\nyes\nappend\njournal\ncancel\nappend")
     expect shown.contains("Entry 1 has been deleted, so this dream is still held.")
     expect shown.contains("The journal is empty. That dream is dropped. No dream is held")
   })
@@ -194,20 +222,17 @@ test "nothing is appended to an entry that's deleted" with scenarios {
 
 test "append finds its own entry, whatever happens to the journal meanwhile" with scenarios {
   with_tool(() => {
-    window = start_command(arguments)
-    window.type_text(fox_dream)
-    expect becomes_true(1s, () => window.stdout().contains("Which morning"))
+    window = open_window(fox_in_two_paragraphs, until: "Which morning")
     is_replaced = each(false, true)
     if is_replaced {
       write_file(
-        "j/journal.json",
+        journal_path,
         `{"entries": [{"number": 1, "date": "2027-01-02", "text": "A wolf."}], "next_number": 2}`,
       )
     }
 
     _ = sitting("today: A stork.")
-    window.type_text("append\nwake\n")
-    expect window.wait_for_exit(1m) == Int(is_replaced)
+    expect close_window(window, "append") == Int(is_replaced)
     first = if is_replaced { "A wolf." } else { "A fox sat down. | | It had my keys." }
     expect sitting("journal")
       .contains("2027 | {first} Entry 2, 6 January 2027 | A stork. You wake.")
@@ -264,8 +289,6 @@ test "a short sentence begins no dream in the air, or if it's a landmark's name"
     expect sitting("Moon!").contains("Saved as entry 3")
   })
 }
-
-const two_herons = "2026-12-01: A heron.\n\n2026-12-02: A heron."
 
 test "in the air, the paragraphs after a dream are held" with scenarios {
   with_tool(() => {
@@ -357,7 +380,7 @@ test "a paragraph is held even if the dream above it wasn't UTF-8" with scenario
   with_tool(() => {
     input = concat(["{each("2027-01-03", "3/1")}: Mum", [0x92], "s cafe.\n\nA wolf came in."])
     expect run_command(arguments, input: input).exit_code == 1
-    expect read_file("j/journal.json") is none
+    expect saved_journal() is none
   })
 }
 
@@ -495,7 +518,7 @@ test "a dream is dated when it's typed, in a window that was left open" with sce
     window.type_text("A heron again today.\n\nwake\n")
     today = time.date(Clock.now())
     expect window.wait_for_exit(1m) == 0
-    expect (read_file("j/journal.json") else "").contains("{today}")
+    expect (saved_journal() else "").contains("{today}")
   })
 }
 
@@ -533,7 +556,7 @@ test "deleting an entry takes its landmarks, streets and words with it" with sce
         .cut_text("Entry 4 is deleted. Piano dissolves, leaving no trace.")
       else panic("the deletion is reported")
     expect not after.contains("Piano") and not after.contains("secret")
-    expect not (read_file("j/journal.json") else "secret").contains("secret")
+    expect not (saved_journal() else "secret").contains("secret")
     expect sitting("today: Snow.").contains("Saved as entry 5")
   })
 }
@@ -541,12 +564,9 @@ test "deleting an entry takes its landmarks, streets and words with it" with sce
 test "an entry that's deleted in one window is gone from another" with scenarios {
   with_tool(() => {
     _ = sitting("today: A heron.\n\ntoday: A secret heron.")
-    window = start_command(arguments)
-    window.type_text("delete 2\n")
-    expect becomes_true(1s, () => window.stdout().contains("Type yes or no."))
+    window = open_window("delete 2\n", until: "Type yes or no.")
     _ = sitting("delete 2\nyes\ntoday: A piano.")
-    window.type_text("yes\nswim\nread 3\nwake\n")
-    expect window.wait_for_exit(1m) == 0
+    expect close_window(window, "yes\nswim\nread 3") == 0
     expect window.stdout().contains("Entry 2 was already deleted.")
     expect window.stdout().contains("only open water") and window.stdout().contains("| A piano.")
   })
@@ -556,14 +576,11 @@ test "a journal that's replaced at the question doesn't lose an entry that wasn'
     with scenarios {
   with_tool(() => {
     _ = sitting("today: A heron.")
-    window = start_command(arguments)
-    window.type_text("delete 1\n")
-    expect becomes_true(1s, () => window.stdout().contains("Type yes or no."))
+    window = open_window("delete 1\n", until: "Type yes or no.")
     restored =
       `{"entries": [{"number": 1, "date": "2027-01-06", "text": "A wolf."}], "next_number": 2}`
-    write_file("j/journal.json", restored)
-    window.type_text("yes\nwake\n")
-    expect window.wait_for_exit(1m) == 0
+    write_file(journal_path, restored)
+    expect close_window(window, "yes") == 0
     expect sitting("read 1").contains("| A wolf.")
     expect window.stdout().contains("Entry 1 has changed since it was shown, so it's kept.")
   })
@@ -582,10 +599,10 @@ test "a damaged journal is reported and left alone" with scenarios {
       `{"entries": [@], "next_number": 1}`,
       `{"entries": [@, @], "next_number": 2}`,
     ).replace("@", entry)
-    write_file("j/journal.json", damaged)
+    write_file(journal_path, damaged)
     outcome = run_command(arguments, input: "today: A stork.")
     expect outcome.exit_code == 1 and outcome.stderr.contains("was left as it is")
-    expect read_file("j/journal.json") == damaged
+    expect saved_journal() == damaged
   })
 }
 
@@ -610,8 +627,8 @@ test "a crash while saving leaves the old journal or the new one" with scenarios
 test "two windows that append at once each add to their own entry" with scenarios {
   with_tool(() => {
     windows = [start_command(arguments), start_command(arguments)]
-    windows[0].type_text("{fox_dream}append\nwake\n")
-    windows[1].type_text("{wolf_dream}append\nwake\n")
+    windows[0].type_text("{fox_in_two_paragraphs}append\nwake\n")
+    windows[1].type_text("{wolf_in_two_paragraphs}append\nwake\n")
     for window in windows { expect window.wait_for_exit(1m) == 0 }
     shown = sitting("journal")
     expect shown.contains("2 January 2027 | A fox sat down. | | It had my keys. Entry")
@@ -623,7 +640,7 @@ test "two windows that append at once each add to their own entry" with scenario
 
 test "a crash while appending keeps the old words, and the new if they were added" with scenarios {
   with_tool(() => {
-    shown = simulate(() => run_command(arguments, input: "{fox_dream}append")).stdout
+    shown = simulate(() => run_command(arguments, input: "{fox_in_two_paragraphs}append")).stdout
     power_loss()
     kept = sitting("journal")
     if shown.contains("Saved as entry 1") { expect kept.contains("| A fox sat down.") }
@@ -650,12 +667,12 @@ test "a crash while deleting leaves the old journal or the new one" with scenari
 test "a journal that can't be saved is reported, and nothing is said to be done" with scenarios {
   with_tool(() => {
     _ = sitting("today: A heron.")
-    saved = read_file("j/journal.json")
+    saved = saved_journal()
     set_disk_fault(:full)
     outcome = run_command(arguments, input: each("today: A stork.", "delete 1\nyes"))
     expect outcome.exit_code == 1 and outcome.stderr.starts_with("dreamtown: ")
     expect not outcome.stdout.contains("Saved as") and not outcome.stdout.contains("is deleted")
-    expect read_file("j/journal.json") == saved
+    expect saved_journal() == saved
   })
 }
 
@@ -682,14 +699,9 @@ test "whenever the journal fails, each dream that isn't in it is printed back" (
     window = start_command(arguments)
     window.type_text(model.input)
     _ = tasks.sleep(1m)
-    if is_damaged {
-      write_file("j/journal.json", "[")
-    } else {
-      set_disk_fault(:full, optional: true)
-    }
+    if is_damaged { write_file(journal_path, "[") } else { set_disk_fault(:full, optional: true) }
 
-    window.type_text("{last_line}\n\nwake\n")
-    expect window.wait_for_exit(1m) == 1
+    expect close_window(window, "{last_line}\n") == 1
     shown = unwrapped(window.stdout())
     expect shown.contains(model.unsaved().join(" "))
     expect shown.contains("wasn't saved: | A stork") == last_line.contains("stork")
@@ -727,25 +739,6 @@ test "a deleted dream is in no file, even one that an earlier crash left" with s
   })
 }
 
-const journal_a = "2026-12-01: Mom fed a heron.\n\n2026-12-02: Mom, my mother, had a piano.\n\n"
-  + "2027-01-05: My mother sold the piano.\n\n2027-01-06: A heron slept.\n\n"
-
-const journal_b = "2027-01-02: A black dog sat by the well.\n\n"
-  + "2027-01-03: Two Black\ndogs ran to New York.\n\n"
-  + "2027-01-04: The sky was black. Dogs fell down a well.\n\n"
-  + "2027-01-05: A dog barked in New York.\n\n"
-
-// The names that `town` lists in a new sitting, in alphabetical order.
-fn landmarks() -> List<Text> {
-  shown = run_command(arguments, input: "town").stdout
-  var names = List<Text>()
-  for line in shown.lines().filter(line => line.starts_with("  ")) {
-    for name in (line.cut(':').1 else line).split(',') { names.push(name.trim()) }
-  }
-
-  names.sorted()
-}
-
 // The numbers of the entries that landing shows, newest first.
 fn entries_at(name: Str) -> List<Int> {
   sitting("land on {name}").split_text("Entry ").filter_map(piece => piece.cut(',').0.to_int())
@@ -753,7 +746,7 @@ fn entries_at(name: Str) -> List<Int> {
 
 test "a join makes one landmark of two, until it's restored" with scenarios {
   with_tool(() => {
-    _ = sitting(journal_a)
+    _ = sitting(mom_and_mother)
     tour = "town\nswim\nswim\nswim\nswim\nmap\njournal\nrulings"
     before = sitting(tour)
     expect landmarks() == ["Heron", "Mom", "Mother", "Piano"] and before.contains("sunk: Mom")
@@ -776,7 +769,7 @@ test "a join makes one landmark of two, until it's restored" with scenarios {
 
 test "a banished term stays out of the town, even in a later dream" with scenarios {
   with_tool(() => {
-    _ = sitting(journal_a)
+    _ = sitting(mom_and_mother)
     expect sitting("BANISH Pianos").contains("Ruling saved: banish Pianos Piano dissolves")
     expect sitting("mom\nmother").contains("above Mom-Mother Lane")
     expect sitting("read 3").contains("5 January 2027 | My mother sold the piano. You wake.")
@@ -788,8 +781,8 @@ test "a banished term stays out of the town, even in a later dream" with scenari
 
 test "a ruling that's refused changes nothing, and joins chain" with scenarios {
   with_tool(() => {
-    _ = sitting("{journal_a}join mother to mom")
-    saved = read_file("j/journal.json")
+    _ = sitting("{mom_and_mother}join mother to mom")
+    saved = saved_journal()
     for (line, reason) in [
       ("join mom to mother", "would lead back to itself"),
       ("join heron to herons", "would lead back to itself"),
@@ -799,7 +792,7 @@ test "a ruling that's refused changes nothing, and joins chain" with scenarios {
       ("restore mom", "mom has no ruling of its own"),
     ] {
       expect sitting(line).contains("{reason}, so nothing has changed. You wake.")
-      expect read_file("j/journal.json") == saved
+      expect saved_journal() == saved
     }
 
     expect sitting("join mom to heron\nheron").contains("built from 4 dreams")
@@ -811,7 +804,7 @@ test "a ruling that's refused changes nothing, and joins chain" with scenarios {
 
 test "a phrase or a common word can be named" with scenarios {
   with_tool(() => {
-    _ = sitting(journal_b)
+    _ = sitting(black_dogs)
     expect landmarks() == ["Black", "Dog", "York"]
     expect sitting("name black dog").contains("Black Dog rises from the water. Black dissolves")
     expect entries_at("dog") == [4, 3] and sitting("dog").contains("A street runs to York")
@@ -822,7 +815,7 @@ test "a phrase or a common word can be named" with scenarios {
 
 test "a banished phrase takes its words with it" with scenarios {
   with_tool(() => {
-    _ = sitting("{journal_b}banish black dog")
+    _ = sitting("{black_dogs}banish black dog")
     expect landmarks() == ["Dog", "York"] and entries_at("dog") == [4, 3]
   })
 }
@@ -843,18 +836,18 @@ test "overlapping phrases can all be named" with scenarios {
 
 test "a ruling goes with the last entry that has its term" with scenarios {
   with_tool(() => {
-    expect sitting("{journal_b}name black dog\ndelete 1\nyes\nrulings")
+    expect sitting("{black_dogs}name black dog\ndelete 1\nyes\nrulings")
       .contains("Entry 1 is deleted. Black Dog dissolves, leaving no trace. name black dog You")
     shown = sitting("delete 2\nyes\nrulings")
     expect shown.contains("now in no entry: name black dog") and shown.contains("are no rulings.")
     expect sitting("rulings").contains("There are no rulings.")
-    expect not (read_file("j/journal.json") else "black dog").contains("black dog")
+    expect not (saved_journal() else "black dog").contains("black dog")
   })
 }
 
 test "inside a dream, a ruling is just text" with scenarios {
   with_tool(() => {
-    _ = sitting(journal_a)
+    _ = sitting(mom_and_mother)
     (typed, saved) = each(
       ("Name tags were everywhere.\n", "Name tags were everywhere. | "),
       ("today: ", ""),
@@ -867,7 +860,7 @@ test "inside a dream, a ruling is just text" with scenarios {
 
 test "a dream that's held in the air waits through a ruling" with scenarios {
   with_tool(() => {
-    _ = sitting(journal_a)
+    _ = sitting(mom_and_mother)
     shown = sitting(
       "swim\ntoday: A wolf sat down.\n\nThen it ate my coat.\n\nbanish piano\nappend\nlook\nwhat is this"
     )
@@ -879,7 +872,7 @@ test "a dream that's held in the air waits through a ruling" with scenarios {
 
 test "a ruling can take away the landmark that I've landed on, or the whole town" with scenarios {
   with_tool(() => {
-    _ = sitting(journal_b)
+    _ = sitting(black_dogs)
     expect sitting("land on dog\nbanish dog\nmore\nlook")
       .contains("Dog dissolves, leaving no trace. Land somewhere first. Below you is Black")
     expect sitting("swim\nbanish black\nbanish york\nlook\nrestore dog\nlook")
@@ -890,7 +883,7 @@ test "a ruling can take away the landmark that I've landed on, or the whole town
 test "every way of making for a landmark takes a phrase, or a term that's joined to it"
     with scenarios {
   with_tool(() => {
-    _ = sitting("{journal_b}name black dog\nname well\nname new york")
+    _ = sitting("{black_dogs}name black dog\nname well\nname new york")
     expect entries_at("black dog") == [2, 1] and entries_at("new york") == [4, 2]
     expect sitting("black dogs\ndog").contains("never dreamed Black Dog and Dog together")
     _ = sitting("join sky was black to black dog")
@@ -906,7 +899,7 @@ test "every way of making for a landmark takes a phrase, or a term that's joined
 
 test "swim to reaches a joined term's landmark, or says that there's none" with scenarios {
   with_tool(() => {
-    _ = sitting(journal_a)
+    _ = sitting(mom_and_mother)
     expect sitting("swim to old heron").contains("help.) No landmark is called old heron.")
     shown = sitting("join mother to mom\nswim to mother")
     expect shown.contains("Below you is Mom,") and shown.contains("built from 3 dreams")
@@ -978,11 +971,9 @@ test "two windows that rule at once lose nothing, and break no rule between them
 test "a ruling in one window changes the town in another" with scenarios {
   with_tool(() => {
     _ = sitting(two_herons)
-    window = start_command(arguments)
-    expect becomes_true(1s, () => window.stdout().contains("What did you dream"))
+    window = open_window("", until: "What did you dream")
     _ = sitting("banish heron")
-    window.type_text("swim\nwake\n")
-    expect window.wait_for_exit(1m) == 0 and window.stdout().contains("only open water")
+    expect close_window(window, "swim") == 0 and window.stdout().contains("only open water")
   })
 }
 
@@ -991,10 +982,10 @@ test "a journal with a damaged ruling is reported and left alone" with scenarios
     _ = sitting("today: A heron.")
     damaged =
       `{"rulings": [@]}`.replace("@", each(`{"name": ""}`, `{"name": "a, b"}`, `{"ban": "a"}`))
-    write_file("j/journal.json", damaged)
+    write_file(journal_path, damaged)
     outcome = run_command(arguments, input: "today: A stork.")
     expect outcome.exit_code == 1 and outcome.stderr.contains("was left as it is")
-    expect read_file("j/journal.json") == damaged
+    expect saved_journal() == damaged
   })
 }
 
@@ -1006,15 +997,11 @@ test "help explains rulings, and their limits" with scenarios {
   })
 }
 
-const journal_c = "2026-12-01: A heron stood on the piano.\n\n"
-  + "2027-01-04: The hreon (a tall hreon!) ate my coat.\n\n"
-  + "2027-01-05: My uncle sold the piano.\n\n2027-01-06: A fox bit my uncle.\n\n"
-
 const fixed_entry = "Entry 2, 4 January 2027 | The heron (a tall heron!) ate my coat."
 
 test "after a fix, it's as if the word had been typed right" with scenarios {
   with_tool(() => {
-    expect sitting(journal_c).contains("Uncle and Piano have drifted together.")
+    expect sitting(mistyped_heron).contains("Uncle and Piano have drifted together.")
     expect landmarks() == ["Piano", "Uncle"]
     tour = "heron\npiano\nuncle\nland on heron\ntown\nmap\njournal"
     (_, some(at_once)) = sitting("fix 2 hreon to heron\n{tour}")
@@ -1023,16 +1010,15 @@ test "after a fix, it's as if the word had been typed right" with scenarios {
     expect at_once.contains("built from 2 dreams") and at_once.contains("A street runs to Piano")
     expect sitting(tour).ends_with(at_once)
 
-    control = "--journal control --today 2027-01-06"
-    _ = run_command(control, input: journal_c.replace("hreon", "heron"))
-    expect read_file("j/journal.json") == read_file("control/journal.json")
+    _ = run_command(control_arguments, input: mistyped_heron.replace("hreon", "heron"))
+    expect saved_journal() == read_file("control/journal.json")
     expect sitting("A wolf sat down.").contains("Saved as entry 5")
   })
 }
 
 test "a fix in the air changes the town below me" with scenarios {
   with_tool(() => {
-    _ = sitting(journal_c)
+    _ = sitting(mistyped_heron)
     shown = sitting("{each("swim to", "land on")} uncle\nFIX 3 piano TO organ\nlook")
     expect shown.contains(
       "Fix saved: 1 place changed. Entry 3, 5 January 2027 | My uncle sold the organ. "
@@ -1065,9 +1051,9 @@ test "the word to can be fixed, and an accent put in" with scenarios {
 test "a fix that's refused changes nothing, and begins no dream" with scenarios {
   with_tool(() => {
     expect sitting("fix 1 hreon to heron").contains("There's no entry 1")
-    expect read_file("j/journal.json") is none
-    _ = sitting("{journal_c}today: Mr. Jones had my parnets' hat.")
-    saved = read_file("j/journal.json")
+    expect saved_journal() is none
+    _ = sitting("{mistyped_heron}today: Mr. Jones had my parnets' hat.")
+    saved = saved_journal()
     for (line, reason) in [
       ("fix 9 hreon to heron", "There's no entry 9"),
       ("fix 99999999999999999999 hreon to heron", "There's no entry 99999999999999999999"),
@@ -1078,14 +1064,14 @@ test "a fix that's refused changes nothing, and begins no dream" with scenarios 
       ("fix 5 parnets' to parents'", "parnets has to be typed without its mark"),
     ] {
       expect sitting(line).contains("{reason}, so nothing has changed. You wake.")
-      expect read_file("j/journal.json") == saved
+      expect saved_journal() == saved
     }
   })
 }
 
 test "a held dream waits through a fix" with scenarios {
   with_tool(() => {
-    _ = sitting(journal_c)
+    _ = sitting(mistyped_heron)
     paste = "{each("", "swim\n")}today: A wolf sat down.\n\nThen it ate my hat.\n\n"
     shown = sitting("{paste}fix 2 hreon to heron\nappend\nread 5")
     expect shown.contains("{fixed_entry} Heron rises from the water. Added to entry 5")
@@ -1095,7 +1081,7 @@ test "a held dream waits through a fix" with scenarios {
 
 test "inside a dream, a fix is just text" with scenarios {
   with_tool(() => {
-    _ = sitting(journal_c)
+    _ = sitting(mistyped_heron)
     shown = sitting("Fix the roof, she said.\nfix 2 hreon to heron\n\njournal")
     expect shown.contains(
       "Entry 5, 6 January 2027 | Fix the roof, she said. | fix 2 hreon to heron"
@@ -1106,10 +1092,10 @@ test "inside a dream, a fix is just text" with scenarios {
 
 test "a ruling goes when its term is fixed away" with scenarios {
   with_tool(() => {
-    expect sitting("{journal_c}join hreon to heron\nbanish coat\nfix 2 hreon to heron")
+    expect sitting("{mistyped_heron}join hreon to heron\nbanish coat\nfix 2 hreon to heron")
       .contains("now in no entry: join hreon to heron You wake.")
     expect sitting("rulings").contains("help.) banish coat You wake.")
-    expect not (read_file("j/journal.json") else "hreon").contains("hreon")
+    expect not (saved_journal() else "hreon").contains("hreon")
   })
 }
 
@@ -1123,12 +1109,10 @@ test "a paragraph can be appended to an entry that I've just fixed" with scenari
 
 test "my fix doesn't hide from append that another window changed the entry" with scenarios {
   with_tool(() => {
-    window = start_command(arguments)
-    window.type_text(fox_dream)
-    expect becomes_true(1s, () => window.stdout().contains("Which morning"))
+    window = open_window(fox_in_two_paragraphs, until: "Which morning")
     _ = sitting("fix 1 fox to wolf")
-    window.type_text("fix 1 sat to lay\nappend\nwake\n")
-    expect window.wait_for_exit(1m) == 1 and window.stdout().contains("Entry 1 has changed on disk")
+    expect close_window(window, "fix 1 sat to lay\nappend") == 1
+      and window.stdout().contains("Entry 1 has changed on disk")
     expect sitting("journal").contains("| A wolf lay down. You wake.")
   })
 }
@@ -1181,12 +1165,9 @@ test "a fix and another window's change at once both take effect" with scenarios
 test "an entry that's fixed in another window isn't deleted unseen" with scenarios {
   with_tool(() => {
     _ = sitting("today: A hreon.")
-    window = start_command(arguments)
-    window.type_text("delete 1\n")
-    expect becomes_true(1s, () => window.stdout().contains("Type yes or no."))
+    window = open_window("delete 1\n", until: "Type yes or no.")
     _ = sitting("fix 1 hreon to heron")
-    window.type_text("yes\nread 1\nwake\n")
-    expect window.wait_for_exit(1m) == 0 and window.stdout().contains("| A heron.")
+    expect close_window(window, "yes\nread 1") == 0 and window.stdout().contains("| A heron.")
   })
 }
 
@@ -1269,9 +1250,9 @@ test "keys that are pressed anywhere change nothing, and each such line is shown
   }
 
   with_tool(() => {
-    control = run_command("--journal control --today 2027-01-06", input: model.input)
+    control = run_command(control_arguments, input: model.input)
     outcome = run_command(arguments, input: input)
-    expect read_file("j/journal.json") == read_file("control/journal.json")
+    expect saved_journal() == read_file("control/journal.json")
     expect outcome.exit_code == control.exit_code
 
     var shown = outcome.stdout
@@ -1284,14 +1265,12 @@ test "keys that are pressed anywhere change nothing, and each such line is shown
   })
 }
 
-const winter: Str = embed "../examples/winter.txt"
-
 test "piping in a file twice saves each dream once" with scenarios {
   with_tool(() => {
     _ = sitting(winter)
-    saved = read_file("j/journal.json")
+    saved = saved_journal()
     shown = sitting(winter)
-    expect read_file("j/journal.json") == saved and landmarks().size == 32
+    expect saved_journal() == saved and landmarks().size == 32
     for number in 1..=18 {
       expect shown.count("That dream is already in entry {number},") == 1
     }
@@ -1504,6 +1483,6 @@ test "an impossible --today is refused, and saves nothing" with scenarios {
   with_tool(() => {
     outcome = run_command("--journal j --today 2027-13-01", input: "A heron stood there.\n\n")
     expect outcome.exit_code == 2 and outcome.stderr.contains("--today must be a date")
-    expect outcome.stdout == "" and read_file("j/journal.json") is none
+    expect outcome.stdout == "" and saved_journal() is none
   })
 }

@@ -1,5 +1,5 @@
 // A plain model of what becomes of each dream in a sitting. It calls none of the program.
-import ./samples { Age }
+import ../samples { Age }
 
 pub type Step =
   | dated(Age)
