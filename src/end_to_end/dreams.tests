@@ -25,4 +25,7 @@ pub const mistyped_heron = "2026-12-01: A heron stood on the piano.\n\n"
   + "2027-01-04: The hreon (a tall hreon!) ate my coat.\n\n"
   + "2027-01-05: My uncle sold the piano.\n\n2027-01-06: A fox bit my uncle.\n\n"
 
+// How that entry is shown once it's fixed.
+pub const fixed_heron = "Entry 2, 4 January 2027 | The heron (a tall heron!) ate my coat."
+
 pub const winter: Str = embed "../../examples/winter.txt"
