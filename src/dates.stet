@@ -2,7 +2,7 @@
 // since a date that's taken for the dream's first words would get the dream filed under today.
 import time { Date }
 import unicode
-import ./words
+import ./word_sets
 
 // The date, and the rest of the line, if it begins with today:, yesterday: or one like 2027-01-03:.
 pub fn read(line: Str, today: Date) -> (Date, Text)? {
@@ -171,16 +171,16 @@ const day_names: List<Text> = [
 ]
 
 const fillers: Set<Text> =
-  words.word_set("date on the of last before morning night nights day days week weeks two three")
+  word_sets.of("date on the of last before morning night nights day days week weeks two three")
 
 // These only count as part of a date when there's a colon after it.
-const time_words: Set<Text> = words.word_set(
+const time_words: Set<Text> = word_sets.of(
   "a an about at from in early late s dream nap am pm afternoon evening mornings weekend month months "
     + "year years few couple several one four five six seven eight nine ten eleven twelve twenty "
     + "thirty mondays tuesdays wednesdays thursdays fridays saturdays sundays"
 )
 
-const ordinals: Set<Text> = words.word_set(
+const ordinals: Set<Text> = word_sets.of(
   "first second third fourth fifth sixth seventh eighth ninth tenth eleventh twelfth thirteenth "
     + "fourteenth fifteenth sixteenth seventeenth eighteenth nineteenth twentieth thirtieth"
 )

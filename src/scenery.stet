@@ -1,7 +1,7 @@
 // What things look like. Each choice comes from a hash of a word, so a landmark is the same
 // building every morning, and only grows.
 import xxh
-import ./words
+import ./word_sets
 
 pub fn pick(choices: [Str], seed: Str, turn: Int = 0) -> Text {
   choices[(Int(xxh.xxh32(seed)) + turn) % choices.size]
@@ -42,23 +42,23 @@ const materials: List<Str> = [
   "mother-of-pearl", "moss", "chalk", "burnt sugar",
 ]
 
-const buildings: Set<Text> = words.word_set(
+const buildings: Set<Text> = word_sets.of(
   "house school lighthouse church library station hospital hotel tower bridge castle theater theatre "
     + "museum shop market factory barn airport staircase greenhouse cathedral cinema ferry train ship"
 )
 
-const people: Set<Text> = words.word_set(
+const people: Set<Text> = word_sets.of(
   "mother father mom mum dad sister brother grandmother grandfather grandma grandpa aunt uncle cousin "
     + "friend teacher stranger baby child man woman boy girl wife husband son daughter doctor boss"
 )
 
-const creatures: Set<Text> = words.word_set(
+const creatures: Set<Text> = word_sets.of(
   "dog cat horse bird fish whale snake spider wolf fox bear heron owl crow bee moth rabbit deer lion "
     + "tiger mouse rat goose swan dragon elephant"
 )
 
 const waters: Set<Text> =
-  words.word_set("water sea ocean river lake rain flood wave pool tide bath beach pond canal")
+  word_sets.of("water sea ocean river lake rain flood wave pool tide bath beach pond canal")
 
 const skies: Set<Text> =
-  words.word_set("moon sun star sky cloud snow storm wind light fire lightning")
+  word_sets.of("moon sun star sky cloud snow storm wind light fire lightning")

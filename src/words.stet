@@ -1,6 +1,8 @@
 // Splits an entry into words, and decides which of them are images that could become landmarks.
 // A word's key depends on that word alone, so no entry can change how another one is read.
 import unicode
+import ./plurals
+import ./word_sets
 
 // A word, as the bytes from `start` up to `end` of its text.
 pub data Span { start: Size, end: Size }
@@ -129,7 +131,7 @@ pub fn read(text: Str) -> List<Word> {
 fn classify(word: Str) -> (Text, Bool) {
   plain = spelling(word)
   if common_words.has(plain) { return (plain, false) }  // "Does" isn't the plural of "doe".
-  key = singular(plain)
+  key = plurals.singular(plain)
   can_be_image = plain.char_count() >= 2
     and not is_contraction(plain)
     and plain.chars.any(char => unicode.is_letter(char))
@@ -139,62 +141,12 @@ fn classify(word: Str) -> (Text, Bool) {
 
 const common_list: Str = embed "common_words.txt"
 const title_list = "mr mrs ms dr st"
-const common_words: Set<Text> = word_set("{common_list} {title_list}")
-const titles: Set<Text> = word_set(title_list)
+const common_words: Set<Text> = word_sets.of("{common_list} {title_list}")
+const titles: Set<Text> = word_sets.of(title_list)
 
 // Whether a full stop after this word is part of it, as in "Dr. Jones" or "the ex-Mrs. Jones".
 pub fn is_title(word: Str) -> Bool { titles.has((word.cut_last('-').1 else word).lower_ascii()) }
 
-pub fn word_set(list: Str) -> Set<Text> {
-  var set = Set<Text>()
-  for word in list.words() { set.add(word) }
-  set
-}
-
 fn is_contraction(word: Str) -> Bool {
   word.cut_last('\'').1 is some("t" | "m" | "d" | "ll" | "re" | "ve")
-}
-
-// These look like plurals, but dropping the ending would make them another word.
-const not_plurals: Set<Text> = word_set(
-  "news glasses woods shorts clothes lens mars paris james texas canvas atlas christmas chaos "
-    + "species series goods"
-)
-
-fn singular(word: Str) -> Text {
-  if irregular_singular(word) is some(known) { return known }
-  if word.size < 4 or not_plurals.has(word) { return word }
-  if ["ss", "us", "sis"].any(ending => word.ends_with(ending)) { return word }
-  if ["sses", "shes", "ches", "xes"].any(ending => word.ends_with(ending)) {
-    return word.trim_suffix("es")
-  }
-
-  if word.size > 4 and word.strip_suffix("ies") is some(stem) { return "{stem}y" }
-  word.trim_suffix("s")
-}
-
-table irregular_singular(word: Str) -> Str? {
-  "children"   => "child"
-  "men"        => "man"
-  "women"      => "woman"
-  "teeth"      => "tooth"
-  "feet"       => "foot"
-  "mice"       => "mouse"
-  "geese"      => "goose"
-  "wolves"     => "wolf"
-  "knives"     => "knife"
-  "shelves"    => "shelf"
-  "leaves"     => "leaf"
-  "buses"      => "bus"
-  "axes"       => "axe"
-  "movies"     => "movie"
-  "cookies"    => "cookie"
-  "zombies"    => "zombie"
-  "headaches"  => "headache"
-  "avalanches" => "avalanche"
-  "potatoes"   => "potato"
-  "tomatoes"   => "tomato"
-  "volcanoes"  => "volcano"
-  "echoes"     => "echo"
-  else         => none
 }
