@@ -1,5 +1,6 @@
 // Judges what comes between an entry's words, so that a quotation knows where to stop.
 import unicode
+import ./characters
 import ./words { Span }
 
 // How strongly two neighboring words are separated, weakest first.
@@ -57,7 +58,7 @@ fn mark_of(char: Char) -> Mark {
 
     // Unicode calls these punctuation, but they stand for words or emphasis.
     '*' | '&' | '/' | '\\' | '#' | '@' | '%' => :space_or_symbol
-    _ if words.is_bracket_or_quote(char) => :other_bracket
+    _ if characters.is_bracket_or_quote(char) => :other_bracket
     _ if unicode.category(char) is :dash_punctuation | :other_punctuation => :other_punctuation
     else => :space_or_symbol
   }

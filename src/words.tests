@@ -14,6 +14,7 @@ test "words keep their inner apostrophes and hyphens" {
   expect words_of("-$5, (30°) wolves--5 US$5 50%-off")
     == ["-$5", "30°", "wolves", "5", "US", "5", "50", "off"]
   expect words_of(`said"-5" -. -$ --$5`) == ["said", "-5", "$5"]
+  expect words_of("x=$5 x=-5 x=$.50 5$5") == ["x", "$5", "x", "5", "x", "50", "5", "5"]
   expect words_of(" ... ").is_empty()
 }
 
