@@ -2,7 +2,7 @@ import ./samples { Image, Sketch }
 
 fn pair(dreams: [(Int, Str)]) -> Text? {
   town = Town.of(samples.entries(dreams))
-  find(town, samples.today).map(drift => "{town.word(drift.first)} {town.word(drift.second)}")
+  find(town, samples.today).map(drift => "{town.term(drift.first)} {town.term(drift.second)}")
 }
 
 test "two old places that have just met are preferred" {

@@ -16,7 +16,7 @@ test "things dreamed together form a neighborhood, even after one dream that mix
     (4, "moon"),
     (3, "snow"),
   ]))
-  expect Layout.of(town).neighborhoods.map(group => group.members.map(place => town.word(place)))
+  expect Layout.of(town).neighborhoods.map(group => group.members.map(place => town.term(place)))
     == [["heron", "piano"], ["snow", "attic"], ["moon"]]
 }
 

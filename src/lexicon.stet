@@ -7,7 +7,7 @@ import ./words { Word }
 pub type Lexicon {
   names: Map<Text, Text> = Map(),        // For every term that a ruling mentions.
   removals: Map<Text, Removal> = Map(),  // For those that don't count for themselves.
-  pub readonly term_words: Set<Text> = Set(),
+  term_words: Set<Text> = Set(),         // Only these words can be part of a phrase.
 }
 
 type Removal = banished | joined_to(Text)
@@ -113,28 +113,25 @@ fn Lexicon.piece_at(self, text: Str, written: [Word], first: Size) -> Piece {
   Piece { first, last: first, image: if word.is_image { @resolve(word.key) } else { none } }
 }
 
-// Each image's key, with its name in a ruling, or else the spelling that it first has in the text.
-pub fn Lexicon.images(self, text: Str) -> Map<Text, Text> {
+// The keys of the images in a text that has these words, in the order that they first come.
+pub fn Lexicon.images(self, text: Str, written: [Word]) -> Set<Text> {
   // Every piece is looked at, and nothing else.
   claim every key: Text {
-    result.has(key) == any piece in @pieces(text, words.read(text)) { piece.image == key }
+    result.has(key) == any piece in @pieces(text, written) { piece.image == key }
   }
 
   // With no rulings, that's every word that isn't common.
   claim if @is_blank() {
     every key: Text {
-      result.has(key) == any word in words.read(text) { word.is_image and word.key == key }
+      result.has(key) == any word in written { word.is_image and word.key == key }
     }
   }
 
-  claim every key, _ in result { not @removes(key) }
+  claim every key in result { not @removes(key) }
 
-  written = words.read(text)
-  var found = Map<Text, Text>()
+  var found = Set<Text>()
   for piece in @pieces(text, written) {
-    if piece.image is some(key) {
-      _ = found.get_or_insert_by(key, () => @name(key) else written[piece.first].spelling_in(text))
-    }
+    if piece.image is some(key) { found.add(key) }
   }
 
   found

@@ -1,10 +1,15 @@
+// The keys of a text's images.
+pub fn images_in(text: Str, standing: [Ruling] = []) -> List<Text> {
+  Lexicon.of(standing).images(text, words.read(text)).keys()
+}
+
+// Those that a ruling mentions are given by their names.
 fn counted(text: Str, standing: [Ruling]) -> List<Text> {
-  Lexicon.of(standing).images(text).values()
+  images_in(text, standing).map(key => Lexicon.of(standing).name(key) else key)
 }
 
 test "a text's images come once each, in order" {
-  expect Lexicon.of([]).images("The Horses ate a horse's hat.").into_list()
-    == [("horse", "horses"), ("ate", "ate"), ("hat", "hat")]
+  expect images_in("The Horses ate a horse's hat.") == ["horse", "ate", "hat"]
 }
 
 test "a phrase's words count for it alone, and elsewhere as before" {

@@ -1,3 +1,4 @@
+import ./lexicon { images_in }
 import ./rulings { Ruling }
 import ./samples
 
@@ -165,7 +166,7 @@ test "a title's full stop changes nothing about a quotation, and a title is no i
 
   text = pieces.join("")
   expect quote(text, "heron").replace(".", "") == quote(text.replace(".", ""), "heron")
-  expect unruled().images(text).all((key, _) => key is "heron" | "jone" | "ex-mr")
+  expect images_in(text).all(key => key is "heron" | "jone" | "ex-mr")
 }
 
 test "a title isn't parted from its name, but a sentence can still end near one" {
@@ -183,11 +184,11 @@ test "a title isn't parted from its name, but a sentence can still end near one"
 test "a quotation is made of whole words, and has its image" (pieces: List<Text>) {
   text = pieces.join(" heron ")
   all_words = words.split(text)
-  for key, _ in unruled().images(text) {
+  for key in images_in(text) {
     span = choose_excerpt(text, unruled(), key).span
     expect all_words.any(word => word.start == span.start)
     expect all_words.any(word => word.end == span.end)
-    expect unruled().images(text[span.start..span.end]).has(key)
+    expect images_in(text[span.start..span.end]).has(key)
   }
 }
 

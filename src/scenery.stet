@@ -1,4 +1,4 @@
-// What things look like. Each choice comes from a hash of a word, so a landmark is the same
+// What things look like. Each choice comes from a hash of its key, so a landmark is the same
 // building every morning, and only grows.
 import xxh
 import ./word_sets

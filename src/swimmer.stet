@@ -51,7 +51,7 @@ pub fn Swimmer.make(edit self, move: Move, view: View) -> List<Text> {
   match move {
     :wander => @fly_to(view, @next_sight(view))
     :stroke(direction) => @stroke(view, direction)
-    :swim_to(word) => @fly_to(view, view.find(word) else return no_such_place(word))
+    :swim_to(term) => @fly_to(view, view.find(term) else return no_such_place(term))
     :look => @arrive(view, @viewpoint(view), [])
     :streets => {
       place = @place(view) else return prose.wrap("Streets begin at landmarks. Swim to one first.")
@@ -64,13 +64,13 @@ pub fn Swimmer.make(edit self, move: Move, view: View) -> List<Text> {
     }
     :directory => chart.directory(view)
     :land => @land(view, @place(view) else return prose.wrap("There's nothing to land on here."))
-    :land_at(word) => @land(view, view.find(word) else return no_such_place(word))
+    :land_at(term) => @land(view, view.find(term) else return no_such_place(term))
     :more => @read_on(view)
   }
 }
 
-fn no_such_place(word: Str) -> List<Text> {
-  prose.wrap("No landmark is called {word}. Type town for the ones that there are.")
+fn no_such_place(term: Str) -> List<Text> {
+  prose.wrap("No landmark is called {term}. Type town for the ones that there are.")
 }
 
 // Where the swimmer is, or is about to take off for.

@@ -6,13 +6,14 @@ import time { Date }
 import ./journal { Entry }
 import ./lexicon { Lexicon }
 import ./rulings { Ruling, is_ruled_out }
-import ./words
+import ./words { Word }
 
-// An entry, with the images in it.
-pub type Dream { pub readonly entry: Entry, pub readonly images: Map<Text, Text> }
+// An entry, with the keys of the images in it. An image is a word, or a phrase that a ruling
+// mentions.
+pub type Dream { pub readonly entry: Entry, pub readonly images: Set<Text> }
 
-fn Dream.of(entry: Entry, lexicon: Lexicon) -> Dream {
-  Dream { entry, images: lexicon.images(entry.text) }
+spec fn images_of(entry: Entry, lexicon: Lexicon) -> Set<Text> {
+  lexicon.images(entry.text, words.read(entry.text))
 }
 
 pub data Landmark {
@@ -28,11 +29,11 @@ pub type Town {
   pub readonly landmarks: List<Landmark>,  // In the order that they were first dreamed.
   pub readonly lexicon: Lexicon,
   places: Map<Text, Place>,
-  spellings: Map<Text, Text>,  // For the words of the rulings' terms.
+  spellings: Map<Text, Text>,  // How each word that isn't common was first spelled, by its key.
 }
-  claim every dream in @dreams { identical(dream.images, @lexicon.images(dream.entry.text)) }
+  claim every dream in @dreams { identical(dream.images, images_of(dream.entry, @lexicon)) }
 
-  // A landmark stands on two or more dreams, and they're just the ones that have its word.
+  // A landmark stands on two or more dreams, and they're just the ones that have its image.
   claim every landmark in @landmarks {
     landmark.dreams.size >= 2 and lists_dreams_of(@dreams, landmark.key, landmark.dreams)
   }
@@ -82,7 +83,8 @@ pub fn Town.of(entries: [Entry], standing: [Ruling] = []) -> Town {
   claim every landmark in result.landmarks { not is_ruled_out(standing, landmark.key) }
 
   lexicon = Lexicon.of(standing)
-  dreams = dreams_by_date(entries, lexicon)
+  var spellings = Map<Text, Text>()
+  dreams = dreams_by_date(entries, lexicon, edit spellings)
   index = index_by_image(dreams)
   prove every key: Text {
     if recurs(dreams, key) { index.has(key) and index[key].size >= 2 }
@@ -105,47 +107,56 @@ pub fn Town.of(entries: [Entry], standing: [Ruling] = []) -> Town {
     }
   }
 
-  spellings = first_spellings(dreams, lexicon.term_words)
   Town { dreams, landmarks, lexicon, places, spellings }
 }
 
-// This looks inside phrases too, so that naming "black dog" doesn't turn Dog into Dogs.
-fn first_spellings(dreams: [Dream], keys: Set<Text>) -> Map<Text, Text> {
-  var spellings = Map<Text, Text>()
-  for dream in dreams {
-    if spellings.size == keys.size { break }
-    for word in words.read(dream.entry.text) {
-      if word.is_image and keys.has(word.key) {
-        _ = spellings.get_or_insert_by(word.key, () => word.spelling_in(dream.entry.text))
-      }
-    }
+// The spellings are noted on the way, since finding an entry's words is the slow part.
+fn dreams_by_date(
+  entries: [Entry],
+  lexicon: Lexicon,
+  edit spellings: Map<Text, Text>,
+) -> List<Dream> {
+  claim every dream in result { identical(dream.images, images_of(dream.entry, lexicon)) }
+  claim every dream in result {
+    every key in dream.images { not lexicon.removes(key) }
   }
 
-  spellings
-}
-
-fn dreams_by_date(entries: [Entry], lexicon: Lexicon) -> List<Dream> {
-  claim every dream in result { identical(dream.images, lexicon.images(dream.entry.text)) }
   claim result.size == entries.size and is_oldest_first(result)
   claim every dream in result { entries.has(dream.entry) }
   claim every entry in entries {
     any dream in result { dream.entry == entry }
   }
 
-  entries.sorted_by(entry => entry.date.day_number()).map(entry => Dream.of(entry, lexicon))
+  var dreams = List<Dream>()
+  for entry in entries.sorted_by(entry => entry.date.day_number()) {
+    written = words.read(entry.text)
+    note_spellings(edit spellings, entry.text, written)
+    dreams.push(Dream { entry, images: lexicon.images(entry.text, written) })
+  }
+
+  dreams
+}
+
+// This looks inside phrases too, so that naming "black dog" doesn't turn Dog into Dogs.
+fn note_spellings(edit spellings: Map<Text, Text>, text: Str, written: [Word]) {
+  for word in written {
+    if word.is_image {
+      _ = spellings.get_or_insert_by(word.key, () => word.spelling_in(text))
+    }
+  }
 }
 
 fn index_by_image(dreams: [Dream]) -> Map<Text, List<Size>> {
   claim every key, listed in result { lists_dreams_of(dreams, key, listed) }
   claim every dream in dreams {
-    every key, _ in dream.images { result.has(key) }
+    every key in dream.images { result.has(key) }
   }
 
   var index = Map<Text, List<Size>>()
   for at, dream in dreams {
     invariant every key, listed in index { lists_dreams_of(dreams[..at], key, listed) }
     invariant every done in dreams[..at] {
-      every key, _ in done.images { index.has(key) }
+      every key in done.images { index.has(key) }
     }
 
     add_to_index(edit index, dream.images, at)
@@ -154,13 +165,13 @@ fn index_by_image(dreams: [Dream]) -> Map<Text, List<Size>> {
   index
 }
 
-fn add_to_index(edit index: Map<Text, List<Size>>, images: Map<Text, Text>, at: Size) {
+fn add_to_index(edit index: Map<Text, List<Size>>, images: Set<Text>, at: Size) {
   claim every key: Text { index.has(key) == ((old index).has(key) or images.has(key)) }
   claim every key, listed in index {
     listed == ((old index).get(key) else []) + if images.has(key) { [at] } else { [] }
   }
 
-  for image, _ in images {
+  for image in images {
     invariant every key: Text {
       index.has(key) == ((old index).has(key) or (images.has(key) and not _rest.has(key)))
     }
@@ -195,15 +206,14 @@ pub fn Town.places_in(self, dream: Size) -> List<Place> {
     if @dreams[dream].images.has(landmark.key) { result.has(place) }
   }
 
-  @dreams[dream].images.filter_map((key, _) => @find(key))
+  @dreams[dream].images.filter_map(key => @find(key))
 }
 
-// A landmark's term in a ruling, or else its word as it was first spelled.
-pub fn Town.word(self, place: Place) -> Text {
-  landmark = @landmarks[place]
-  @lexicon.name(landmark.key)
-    else @spellings.get(landmark.key)
-    else @dreams[landmark.dreams[0]].images[landmark.key]
+// The word or phrase that a landmark is called by: as a ruling has it, or else as it was first
+// spelled.
+pub fn Town.term(self, place: Place) -> Text {
+  key = @landmarks[place].key
+  @lexicon.name(key) else @spellings[key]
 }
 
 pub fn Town.entries_at(self, place: Place) -> List<Entry> {
@@ -213,7 +223,7 @@ pub fn Town.entries_at(self, place: Place) -> List<Entry> {
 pub fn Town.last_dreamed(self, place: Place) -> Date {
   require place < @landmarks.size
 
-  // It's the date of an entry that has the landmark's word, and no such entry is later.
+  // It's the date of an entry that has the landmark's image, and no such entry is later.
   claim any dream in @dreams { @has(dream, place) and dream.entry.date == result }
   claim every dream in @dreams {
     if @has(dream, place) { dream.entry.date.day_number() <= result.day_number() }
@@ -231,7 +241,7 @@ pub type Street {
 }
 
 pub spec fn Town.has(self, dream: Dream, place: Place) -> Bool {
-  place < @landmarks.size and @lexicon.images(dream.entry.text).has(@landmarks[place].key)
+  place < @landmarks.size and images_of(dream.entry, @lexicon).has(@landmarks[place].key)
 }
 
 pub spec fn Town.has_both(self, dream: Dream, a: Place, b: Place) -> Bool {

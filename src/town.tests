@@ -3,9 +3,20 @@ import ./samples { Image, Sketch }
 test "a word has to recur in another entry" {
   town = Town.of(samples.entries([(0, "A heron, a heron and the piano."), (3, "The Pianos.")]))
   expect town.landmarks.map(landmark => landmark.key) == ["piano"]
-  expect town.word(0) == "pianos"
+  expect town.term(0) == "pianos"
   expect town.entries_at(0).map(entry => entry.number) == [2, 1]
   expect town.last_dreamed(0) == samples.today
+}
+
+test "a landmark is called as a ruling has it, or else as its word was first spelled" {
+  entries = samples.entries([
+    (1, "A horse, a dog, a black dog."),
+    (2, "The Horses ate a horse's hat. Black dogs ran."),
+    (0, "A dog."),
+  ])
+  town = Town.of(entries, [:name("black dog")])
+  expect List.filled_by(town.landmarks.size, place => town.term(place))
+    == ["horses", "Black Dog", "dogs"]
 }
 
 test "two dreams of one night don't make a street" {

@@ -28,7 +28,7 @@ pub fn View.find(self, term: Str) -> Place? {
 
 pub fn View.key(self, place: Place) -> Str { @town.landmarks[place].key }
 
-pub fn View.name(self, place: Place) -> Text { prose.capitalized(@town.word(place)) }
+pub fn View.name(self, place: Place) -> Text { prose.capitalized(@town.term(place)) }
 
 pub fn View.mist_over(self, place: Place) -> Mist { mist.over(@town, place, @today) }
 

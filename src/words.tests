@@ -1,4 +1,4 @@
-import ./lexicon { Lexicon }
+import ./lexicon { images_in }
 
 fn words_of(text: Str) -> List<Text> { split(text).map(span => text[span.start..span.end]) }
 
@@ -66,7 +66,7 @@ test "any text splits into words that are in order and don't touch" (text: Text)
   spans = split(text)
   expect spans.all(span => span.start < span.end and text.slice(span.start, span.end) is not none)
   for i in 1..spans.size { expect spans[i - 1].end < spans[i].start }
-  _ = Lexicon.of([]).images(text)
+  _ = images_in(text)
 }
 
 const some_words: List<Str> = [

@@ -1,7 +1,7 @@
 // Lemmas about the lists of dreams that landmarks and streets keep.
 part of town
 
-// A landmark lists the dreams that have its word, so its size is their number.
+// A landmark lists the dreams that have its image, so its size is their number.
 pub proof fn lists_own(town: Town, place: Place) {
   require place < town.landmarks.size
   claim lists_just(town.dreams, town.landmarks[place].dreams, dream => town.has(dream, place))
