@@ -35,7 +35,8 @@ pub type Town {
 
   // A landmark stands on two or more dreams, and they're just the ones that have its image.
   claim every landmark in @landmarks {
-    landmark.dreams.size >= 2 and lists_dreams_of(@dreams, landmark.key, landmark.dreams)
+    landmark.dreams.size >= 2
+      and lists_just(@dreams, landmark.dreams, dream => dream.images.has(landmark.key))
   }
   claim every key, place in @places { place < @landmarks.size and @landmarks[place].key == key }
   claim every place, landmark in @landmarks { @places.get(landmark.key) == place }
@@ -49,12 +50,19 @@ spec fn is_oldest_first(dreams: [Dream]) -> Bool {
   }
 }
 
-spec fn lists_dreams_of(dreams: [Dream], key: Str, listed: [Size]) -> Bool {
-  (every at in listed { at < dreams.size and dreams[at].images.has(key) })
+// It has the position of each dream that passes the test, in order, and nothing else.
+pub spec fn lists_just(dreams: [Dream], listed: [Size], is_listed: fn(Dream) -> Bool) -> Bool {
+  (every at in listed { at < dreams.size and is_listed(dreams[at]) })
     and (every at in 0..dreams.size {
-      if dreams[at].images.has(key) { listed.has(at) }
+      if is_listed(dreams[at]) { listed.has(at) }
     })
-    and (every i in 1..listed.size { listed[i - 1] < listed[i] })
+    and is_rising(listed)
+}
+
+pub spec fn is_rising(listed: [Size]) -> Bool {
+  every j in 0..listed.size {
+    every i in 0..j { listed[i] < listed[j] }
+  }
 }
 
 spec fn recurs(dreams: [Dream], key: Str) -> Bool {
@@ -147,14 +155,17 @@ fn note_spellings(edit spellings: Map<Text, Text>, text: Str, written: [Word]) {
 }
 
 fn index_by_image(dreams: [Dream]) -> Map<Text, List<Size>> {
-  claim every key, listed in result { lists_dreams_of(dreams, key, listed) }
+  claim every key, listed in result { lists_just(dreams, listed, dream => dream.images.has(key)) }
   claim every dream in dreams {
     every key in dream.images { result.has(key) }
   }
 
   var index = Map<Text, List<Size>>()
   for at, dream in dreams {
-    invariant every key, listed in index { lists_dreams_of(dreams[..at], key, listed) }
+    invariant every key, listed in index {
+      lists_just(dreams[..at], listed, done => done.images.has(key))
+    }
+
     invariant every done in dreams[..at] {
       every key in done.images { index.has(key) }
     }
@@ -250,21 +261,6 @@ pub spec fn Town.has_both(self, dream: Dream, a: Place, b: Place) -> Bool {
 
 pub spec fn Town.have_met(self, a: Place, b: Place) -> Bool {
   a != b and any dream in @dreams { @has_both(dream, a, b) }
-}
-
-// It has the position of each dream that passes the test, in order, and nothing else.
-pub spec fn lists_just(dreams: [Dream], listed: [Size], is_listed: fn(Dream) -> Bool) -> Bool {
-  (every at in listed { at < dreams.size and is_listed(dreams[at]) })
-    and (every at in 0..dreams.size {
-      if is_listed(dreams[at]) { listed.has(at) }
-    })
-    and is_rising(listed)
-}
-
-pub spec fn is_rising(listed: [Size]) -> Bool {
-  every j in 0..listed.size {
-    every i in 0..j { listed[i] < listed[j] }
-  }
 }
 
 pub fn Town.street(self, from: Place, to: Place) -> Street? {
