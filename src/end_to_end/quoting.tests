@@ -1,11 +1,12 @@
 // Where a quotation begins and ends, as it's printed.
 import server/scenarios
 import ../main { sitting, with_tool }
+import ../printed { quotations }
 
 // What's quoted above a landmark, with the later of these two dreams first.
 fn quoted_at(name: Str, earlier: Str, later: Str) -> List<Text> {
   shown = sitting("2027-01-05: {earlier}\n\n2027-01-06: {later}\n\nswim to {name}")
-  shown.cut_text("You wake.").0.split_text("“").list()[1..].map(piece => piece.cut_text("” (").0)
+  quotations(shown.cut_text("You wake.").0).map(quotation => quotation.text)
 }
 
 test "a quotation that stops at a bracket or a quotation mark inside a clause says so"

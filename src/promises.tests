@@ -1,8 +1,13 @@
-// The spec's three promises, checked on what the swimmer is shown. These read the printed text, and
+// The spec's promises, checked on what the swimmer is shown. These read the printed text, and
 // call none of the code that finds words or phrases.
 import json
+import ./journal { Entry, Journal }
+import ./narration
+import ./printed { between, quotations }
+import ./prose
 import ./samples { Image, Sketch }
-import ./swimmer { Move }
+import ./swimmer { Move, Swimmer }
+import ./view { View }
 
 // Makes the moves from each landmark in turn, and then leaves.
 fn tour(entries: [Entry], moves: [Move]) -> Text {
@@ -29,11 +34,10 @@ fn numbered(sketches: [Sketch]) -> List<Entry> {
 
 test "every quotation is word for word, with the right date" (sketches: List<Sketch>) {
   entries = numbered(sketches)
-  for piece in tour(entries, [:wander, :look, :stroke(:east)]).split_text("“").list()[1..] {
-    (phrase, some(rest)) = piece.cut_text("” (") else panic("a date follows each quotation")
+  for quotation in quotations(tour(entries, [:wander, :look, :stroke(:east)])) {
     expect entries.any(entry => {
-      entry.text.contains(phrase.trim_prefix("…").trim_suffix("…"))
-        and rest.starts_with("{samples.printed_date(sketches[entry.number - 1].age)})")
+      entry.text.contains(quotation.phrase())
+        and quotation.date == samples.printed_date(sketches[entry.number - 1].age)
     })
   }
 }
@@ -60,12 +64,6 @@ fn reply(view: View, moves: [Move]) -> Text {
   var swimmer = Swimmer.new(), lines = List<Text>()
   for move in moves { lines = swimmer.make(move, view) }
   lines.join(" ")
-}
-
-fn between(text: Str, start: Str, end: Str) -> Text {
-  (_, some(rest)) = text.cut_text(start) else panic("{text} should have {start}")
-  (found, some(_)) = rest.cut_text(end) else panic("{rest} should have {end}")
-  found
 }
 
 // The landmarks in "Streets run to Heron (east), Moon (south) and 2 others.", and how many others.
@@ -135,18 +133,11 @@ test "a landmark is shown with the number of its dreams, and the date of the las
     expect between(reply(view, [:land_at(image.name)]), "It keeps ", ".") == count
     if ages[0] < 30 { expect between(shown, "built from ", ".") == count }
     match ages[0] {
-      0..=13 => expect between(shown, "” (", ")") == last
+      0..=13 => expect quotations(shown)[0].date == last
       14..=29 => expect between(shown, "Mist has been climbing it since ", ".") == last
       else => expect between(shown, "You last dreamed of it on ", ".") == last
     }
   }
-}
-
-// Each quotation's phrase, without the marks around it.
-fn phrases(shown: Str) -> List<Text> {
-  shown.split_text("“")
-    .list()[1..]
-    .map(piece => "{piece.cut_text("” (").0.trim_prefix("…").trim_suffix("…")}")
 }
 
 test "a landmark's quotations have its word, and a street's have both of its ends" (
@@ -155,7 +146,8 @@ test "a landmark's quotations have its word, and a street's have both of its end
   view = View.of(numbered(sketches), samples.today)
   landmarks = samples.landmarks(sketches)
   for here in landmarks {
-    expect phrases(reply(view, [:swim_to(here.name)])).all(phrase => phrase.contains(here.name))
+    expect quotations(reply(view, [:swim_to(here.name)]))
+      .all(quotation => quotation.phrase().contains(here.name))
     for other in landmarks.filter(
       other => not samples.shared_by(sketches, here, other).is_empty()
     ) {
@@ -171,8 +163,8 @@ test "odd words are quoted as they were typed, wherever the line breaks" {
   view = View.of(samples.entries([(2, "No. {phrase}."), (1, "{phrase}! No.")]), samples.today)
   shown = reply(view, [:swim_to("heron"), :swim_to("merry-go-round")])
     + prose.paragraphs(narration.parting_question(view)).join(" ")
-  expect phrases(shown).size >= 4
-  expect phrases(shown).all(quoted => phrase.contains(quoted) and quoted.contains(odd))
+  quoted = quotations(shown).map(quotation => quotation.phrase())
+  expect quoted.size >= 4 and quoted.all(piece => phrase.contains(piece) and piece.contains(odd))
 }
 
 fn expect_true_question(sketches: [Sketch]) {
@@ -210,7 +202,7 @@ fn expect_true_question(sketches: [Sketch]) {
     })))
     .map(sketch => sketch.age)
     .sorted()[0]
-  expect between(shown[0], "” (", ")") == samples.printed_date(newest)
+  expect quotations(shown[0])[0].date == samples.printed_date(newest)
   expect recent.any(sketch => sketch.age == newest)
   expect shown[0].contains(a.name) and shown[0].contains(b.name)
 }
