@@ -48,11 +48,22 @@ test "a sentence that begins like a command is a sentence" {
   expect parse(line, view()) == sentence(line)
 }
 
-const some_words: List<Str> = ["Falling", "again", "Mum’s", "teeth", "I", "ran", "夢", "Oh,"]
+table Sample | text: Str {
+  capital    | "Falling"
+  common     | "again"
+  possessive | "Mum’s"
+  plural     | "teeth"
+  letter     | "I"
+  verb       | "ran"
+  japanese   | "夢"
+  with_comma | "Oh,"
+}
 
-test "one or two words are a sentence just when they end like one" (first: u8, second: u8?) {
-  var text = "{some_words[Int(first) % some_words.size]}"
-  if second is some(choice) { text.add(" {some_words[Int(choice) % some_words.size]}") }
+test "one or two words are a sentence just when they end like one" (
+  first: Sample,
+  second: Sample?,
+) {
+  text = if second is some(word) { "{first.text} {word.text}" } else { "{first.text}" }
   for mark in [".", "!", "?", "…", "...", "?!"] {
     expect parse("{text}{mark} ", view()) == sentence("{text}{mark}")
   }

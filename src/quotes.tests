@@ -4,6 +4,8 @@ import ./samples
 
 fn unruled() -> Lexicon { Lexicon.of([]) }
 
+fn about_heron(text: Str) -> Quote { about(samples.entries([(3, text)])[0], unruled(), "heron") }
+
 fn quote(text: Str, key: Str, standing: [Ruling] = []) -> Text {
   "{about(samples.entries([(3, text)])[0], Lexicon.of(standing), key)}"
 }
@@ -62,23 +64,33 @@ test "a number is quoted with its sign" {
   expect quote("{phrase}.", "heron") == "“{phrase}” (3 January 2027)"
 }
 
-const unpunctuated: List<Str> = [
-  "not", "piano", "x-ray", "-5", "−5", "+2", "$5", "-£20", "50%", "30°", "5€", "-40°",
-]
+table Unpunctuated | text: Str {
+  common           | "not"
+  image            | "piano"
+  hyphenated       | "x-ray"
+  negative         | "-5"
+  true_minus       | "−5"
+  positive         | "+2"
+  dollars          | "$5"
+  debt             | "-£20"
+  percent          | "50%"
+  degrees          | "30°"
+  euros            | "5€"
+  frost            | "-40°"
+}
 
-fn typed_out(choices: [(u8, Bool)]) -> List<(Str, Str)> {
-  choices.map(((choice, is_break)) => {
-    (unpunctuated[Int(choice) % unpunctuated.size], if is_break { "\n" } else { " " })
-  })
+table Space | text: Str {
+  plain     | " "
+  line      | "\n"
 }
 
 test "within a clause, a quotation stops only between words, and marks each cut" (
-  before: List<(u8, Bool)>,
-  after: List<(u8, Bool)>,
+  before: List<(Unpunctuated, Space)>,
+  after: List<(Unpunctuated, Space)>,
 ) {
-  start = typed_out(before).map(((word, gap)) => "{word}{gap}").join("")
-  end = typed_out(after).map(((word, gap)) => "{gap}{word}").join("")
-  found = about(samples.entries([(3, "{start}heron{end}")])[0], unruled(), "heron")
+  start = before.map(((word, gap)) => "{word.text}{gap.text}").join("")
+  end = after.map(((word, gap)) => "{gap.text}{word.text}").join("")
+  found = about_heron("{start}heron{end}")
   (kept_start, some(kept_end)) = found.phrase.cut_text("heron") else panic("it has its word")
   (lost_start, lost_end) = (start.trim_suffix(kept_start), end.trim_prefix(kept_end))
   expect lost_start.is_empty() or lost_start.trim_end() != lost_start
@@ -103,7 +115,7 @@ test "each number in a quotation is just as it was written, wherever the quotati
   after: List<Number>,
 ) {
   written = before.map(number => number.text) + ["heron"] + after.map(number => number.text)
-  found = about(samples.entries([(3, written.join(" ")[..])])[0], unruled(), "heron")
+  found = about_heron(written.join(" "))
   expect " {written.join(" ")} ".contains(" {found.phrase} ")
 }
 
@@ -142,29 +154,34 @@ test "whatever interrupts a clause, a quotation has … just where some of the c
   start = before.map(link => "{link.filler.text}{link.gap()}").join("")
   end = after.map(link => "{link.gap()}{link.filler.text}").join("")
   text = "It rained{each(". ", "! (", ".\n“")}{start}heron{end}{each("! ", "?) ", "!”\n")}I woke."
-  found = about(samples.entries([(3, text)])[0], unruled(), "heron")
+  found = about_heron(text)
   (kept_start, some(kept_end)) = found.phrase.cut_text("heron") else panic("it has its word")
   expect start.ends_with(kept_start) and end.starts_with(kept_end)
   expect found.is_cut_before == (kept_start != start)
   expect found.is_cut_after == (kept_end != end.trim_suffix("."))
 }
 
-const titles: List<Str> = ["Mr", "Mrs", "Ms", "Dr", "St", "dr", "MRS", "ex-Mrs"]
+table NamePart | text: Str {
+  surname      | "Jones"
+  mr           | "Mr."
+  mrs          | "Mrs."
+  ms           | "Ms."
+  dr           | "Dr."
+  st           | "St."
+  lower_case   | "dr."
+  capitals     | "MRS."
+  hyphenated   | "ex-Mrs."
+}
+
+fn spaced(parts: [(NamePart, Space)]) -> Text {
+  parts.map(((part, gap)) => "{part.text}{gap.text}").join("")
+}
 
 test "a title's full stop changes nothing about a quotation, and a title is no image" (
-  before: List<(u8, Bool)>,
-  after: List<(u8, Bool)>,
+  before: List<(NamePart, Space)>,
+  after: List<(NamePart, Space)>,
 ) {
-  typed = before + [(0, false)] + after
-  var pieces = List<Text>()
-  for at, (choice, is_break) in typed {
-    word = if choice % 3 == 0 { "Jones" } else { "{titles[Int(choice) % titles.size]}." }
-    pieces.push(
-      "{if at == before.size { "heron" } else { word }}{if is_break { "\n" } else { " " }}"
-    )
-  }
-
-  text = pieces.join("")
+  text = "{spaced(before)}heron {spaced(after)}"
   expect quote(text, "heron").replace(".", "") == quote(text.replace(".", ""), "heron")
   expect images_in(text).all(key => key is "heron" | "jone" | "ex-mr")
 }

@@ -69,39 +69,34 @@ test "any text splits into words that are in order and don't touch" (text: Text)
   _ = images_in(text)
 }
 
-const some_words: List<Str> = [
-  "a",
-  "Heron",
-  "wasn't",
-  "Mum’s",
-  "x-ray",
-  "101",
-  "e\u{301}te\u{301}",
-  "дом",
-]
+table Sample  | text: Str {
+  letter      | "a"
+  capital     | "Heron"
+  contraction | "wasn't"
+  possessive  | "Mum’s"
+  hyphenated  | "x-ray"
+  number      | "101"
+  accented    | "e\u{301}te\u{301}"
+  cyrillic    | "дом"
+}
 
-const some_gaps: List<Str> = [
-  " ",
-  ", ",
-  ".",
-  "--",
-  "—",
-  " - ",
-  "' ",
-  " '",
-  "\n",
-  "\u{a0}",
-  "_",
-  "/",
-  "🌙",
-]
+table Gap        | text: Str {
+  space          | " "
+  comma          | ", "
+  full_stop      | "."
+  two_hyphens    | "--"
+  dash           | "—"
+  spaced_hyphen  | " - "
+  closing        | "' "
+  opening        | " '"
+  line           | "\n"
+  no_break_space | "\u{a0}"
+  underscore     | "_"
+  slash          | "/"
+  emoji          | "🌙"
+}
 
-test "a text splits into just the words that it was made from" (choices: List<(u8, u8)>) {
-  var text = "", expected = List<Text>()
-  for (word, gap) in choices {
-    expected.push(some_words[Int(word) % some_words.size])
-    text.add("{expected[expected.size - 1]}{some_gaps[Int(gap) % some_gaps.size]}")
-  }
-
-  expect words_of(text) == expected
+test "a text splits into just the words that it was made from" (typed: List<(Sample, Gap)>) {
+  text = typed.map(((word, gap)) => "{word.text}{gap.text}").join("")
+  expect words_of(text) == typed.map(((word, _)) => "{word.text}")
 }
