@@ -20,6 +20,23 @@ def sentence():
     return "The " + " the ".join(rng.choices(vocabulary, cum_weights=weights, k=6)) + "."
 
 
+def sitting(label, name, typed, exit_code=0):
+    """Types into one timed run on the journal in the folder `name`, and returns what's printed."""
+    started = time.monotonic()
+    ended = subprocess.run(
+        [os.environ["PROGRAM"], "--journal", name, "--today", str(TODAY)],
+        input=typed, capture_output=True, text=True, timeout=120,
+    )
+    print(f"{label}: {time.monotonic() - started:.1f} s")
+    assert ended.returncode == exit_code, (ended.returncode, ended.stderr)
+    return ended.stdout
+
+
+def saved_journal(name):
+    with open(f"{name}/journal.json") as file:
+        return json.load(file)
+
+
 def visit(name, dreams, rulings=()):
     os.mkdir(name, 0o700)
     entries = [{"number": n, "date": str(d), "text": t} for n, (d, t) in enumerate(dreams, 1)]
@@ -28,12 +45,7 @@ def visit(name, dreams, rulings=()):
 
     ruled = ["name hm", "restore hm", "banish oh", "join hm to oh my", "swim to oh my", "rulings"]
     lines = ["today: Hm, oh my.", "", *COMMANDS, *ruled, f"delete {len(entries) + 1}", "yes", "wake"]
-    started = time.monotonic()
-    printed = subprocess.run(
-        [os.environ["PROGRAM"], "--journal", name, "--today", str(TODAY)],
-        input="\n".join(lines), capture_output=True, text=True, check=True, timeout=120,
-    ).stdout
-    print(f"{name}: {time.monotonic() - started:.1f} s")
+    printed = sitting(name, name, "\n".join(lines))
 
     written = collections.defaultdict(list)
     for date, text in dreams:
@@ -44,8 +56,7 @@ def visit(name, dreams, rulings=()):
         assert any(phrase in text for text in written[date]), (phrase, date)
     assert "is deleted." in printed and "have drifted together." in " ".join(printed.split())
     assert printed.count("Ruling saved") == 3 and printed.count("A ruling goes with it") == 2
-    with open(f"{name}/journal.json") as file:
-        saved = json.load(file)
+    saved = saved_journal(name)
     assert saved["entries"] == entries and saved["rulings"] == list(rulings)
 
 
@@ -62,61 +73,39 @@ def rulings_for(text):
 
 def paste(paragraphs, appended):
     lines = ["2027-01-03: " + "\n\n".join(paragraphs), "", *["append"] * appended]
-    started = time.monotonic()
-    ended = subprocess.run(
-        [os.environ["PROGRAM"], "--journal", "paste", "--today", str(TODAY)],
-        input="\n".join(lines), capture_output=True, text=True, timeout=120,
-    )
-    print(f"paste: {time.monotonic() - started:.1f} s")
+    printed = sitting("paste", "paste", "\n".join(lines), exit_code=1)
 
-    with open("paste/journal.json") as file:
-        entries = json.load(file)["entries"]
+    entries = saved_journal("paste")["entries"]
     text = "\n\n".join(paragraphs[:appended + 1])
     assert entries == [{"number": 1, "date": "2027-01-03", "text": text}]
-    printed_back = ended.stdout.split("This dream wasn't saved:")[1:]
+    printed_back = printed.split("This dream wasn't saved:")[1:]
     unwrapped = [" ".join(dream.replace("|", "").split()) for dream in printed_back]
-    assert unwrapped == paragraphs[appended + 1:] and ended.returncode == 1
+    assert unwrapped == paragraphs[appended + 1:]
 
 
 def fix(name, number):
     """Fixes each "the" of one entry, in a journal that has been visited."""
-    with open(f"{name}/journal.json") as file:
-        expected = json.load(file)
+    expected = saved_journal(name)
     entry = expected["entries"][number - 1]
     entry["text"], places = re.subn(r"\bthe\b", "all of the old", entry["text"])
     text = " ".join(entry["text"] for entry in expected["entries"])
     expected["rulings"] = [r for r in expected["rulings"] if "name" not in r or r["name"] in text]
 
-    started = time.monotonic()
-    printed = subprocess.run(
-        [os.environ["PROGRAM"], "--journal", name, "--today", str(TODAY)],
-        input=f"fix {number} the to all of the old",
-        capture_output=True, text=True, check=True, timeout=120,
-    ).stdout
-    print(f"fix {number} in {name}: {time.monotonic() - started:.1f} s")
+    printed = sitting(f"fix {number} in {name}", name, f"fix {number} the to all of the old")
 
     assert f"Fix saved: {places:,} places changed." in printed
-    with open(f"{name}/journal.json") as file:
-        assert json.load(file) == expected
+    assert saved_journal(name) == expected
 
 
 def pipe_again(name, dreams):
     """Pipes in the first dreams of a journal that has been visited."""
-    with open(f"{name}/journal.json") as file:
-        expected = json.load(file)
-
-    started = time.monotonic()
-    printed = subprocess.run(
-        [os.environ["PROGRAM"], "--journal", name, "--today", str(TODAY)],
-        input="\n\n".join(f"{date}: {text}" for date, text in dreams).replace(" ", "\x1b[1;5D "),
-        capture_output=True, text=True, check=True, timeout=120,
-    ).stdout
-    print(f"{name} again: {time.monotonic() - started:.1f} s")
+    expected = saved_journal(name)
+    typed = "\n\n".join(f"{date}: {text}" for date, text in dreams).replace(" ", "\x1b[1;5D ")
+    printed = sitting(f"{name} again", name, typed)
 
     assert re.findall(r"already in entry (\d+),", printed) == [str(n + 1) for n in range(len(dreams))]
     assert printed.count("Key codes were left out") == len(dreams)
-    with open(f"{name}/journal.json") as file:
-        assert json.load(file) == expected
+    assert saved_journal(name) == expected
 
 
 def days_ago(days):
