@@ -1,7 +1,18 @@
 // Taking off, landing, streets, the map and the question on leaving.
-import server/scenarios
-import ../main { sitting, with_tool }
+import server/scenarios { run_command }
+import ../main { arguments, sitting, with_tool }
 import ./dreams { winter }
+
+const readme: Str = embed "../../README.md"
+
+test "the sample winter prints what the README shows" with scenarios {
+  with_tool(() => {
+    _ = sitting(winter)
+    shown = run_command(arguments, input: "swim to heron\n").stdout
+    (_, some(after_greeting)) = shown.cut_text("\n\n") else panic("a blank line ends the greeting")
+    expect readme.replace("\n    ", "\n").contains("prints this:\n\n{after_greeting}\n")
+  })
+}
 
 test "before takeoff there are no streets and no landing, but the map takes off" with scenarios {
   with_tool(() => {
