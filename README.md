@@ -139,7 +139,7 @@ An entry that you've since fixed or appended to no longer matches its old text, 
 - A word recurs when it's in two entries, and not when it's repeated in one. Only dreaming of a landmark lifts its mist, and visiting doesn't. If no two places have drifted together lately, there's no question.
 
 ## What's proved, and what's tested
-The compiler proves the rules below for any journal. Each also says which part of its job is only tested.
+The compiler proves the rules below for any journal. Where part of a job is only tested, its rule says so.
 
 - **Quotations.** A quotation's phrase is an unbroken piece of an entry, and its date is that entry's. It begins and ends where words do, and includes the whole word or phrase of the image that it's about. It's only tested that it's about the landmark that it's shown with, that … marks where it was cut, and that its numbers are whole.
 - **Landmarks.** An image is a landmark exactly when two or more entries have it, as they're read under your rulings, and it's only one landmark. Its count of dreams is the number of those entries, and the date when it was last dreamed is the latest of theirs. It's in mist from 14 days after that, and sunk from 30.
