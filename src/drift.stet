@@ -49,7 +49,10 @@ pub fn find(town: Town, today: Date) -> Drift? {
     }
 
     if period_of(town.dreams[dream].entry.date, today) != :lately { continue }
-    if strongest_in(town, dream, today) is some(drift) { return drift }
+    if strongest_in(town, dream, today) is some(drift) {
+      proof had_room_to_drift(town, drift, today)
+      return drift
+    }
   }
 
   proof none_has_drifted(town, today)
@@ -136,6 +139,7 @@ fn strongest_in(town: Town, dream: Size, today: Date) -> Drift? {
     }
 
     for next in at + 1..places.size {
+      // The best pair so far has really drifted together, in this dream.
       invariant if best is some(drift) { is_true(town, drift, today) and drift.dream == dream }
       invariant if best is none {
         every i in 0..at {

@@ -280,7 +280,6 @@ pub fn Town.street(self, from: Place, to: Place) -> Street? {
   is_from_rarer = @landmarks[from].dreams.size <= @landmarks[to].dreams.size
   (rarer, other) = if is_from_rarer { (from, to) } else { (to, from) }
   dreams = @landmarks[rarer].dreams.filter(at => @dreams[at].images.has(@landmarks[other].key))
-  proof lists_shared(self, rarer, other, dreams)
   proof count_listed(@dreams, dreams, dream => @has_both(dream, from, to), _ => true)
   if dreams.is_empty() { none } else { Street { from, to, dreams } }
 }

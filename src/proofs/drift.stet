@@ -48,6 +48,15 @@ proof fn drift_is_mutual(town: Town, a: Place, b: Place, today: Date) {
   claim has_drifted(town, a, b, today) == has_drifted(town, b, a, today)
 }
 
+// A share is never more than the whole, so one that has grown was less than that.
+proof fn had_room_to_drift(town: Town, drift: Drift, today: Date) {
+  require is_true(town, drift, today)
+  claim drift.before.both == 0 or drift.before.both < drift.before.either()
+
+  prove with_both(town, drift.first, drift.second, :lately, today)
+    <= with_either(town, drift.first, drift.second, :lately, today)
+}
+
 // Trying each pair of a dream's places in one order is enough.
 proof fn no_drift_among(town: Town, dream: Dream, places: [Place], today: Date) {
   require every place in 0..town.landmarks.size {

@@ -15,15 +15,6 @@ pub proof fn lists_own(town: Town, place: Place) {
   )
 }
 
-proof fn lists_shared(town: Town, a: Place, b: Place, listed: [Size]) {
-  require a < town.landmarks.size and b < town.landmarks.size
-  require listed
-    == town.landmarks[a].dreams.filter(at => town.dreams[at].images.has(town.landmarks[b].key))
-  claim lists_just(town.dreams, listed, dream => town.has_both(dream, a, b))
-
-  lists_own(town, a)
-}
-
 // Counting through such a list is the same as counting through all the dreams.
 pub proof fn count_listed(
   dreams: [Dream],
