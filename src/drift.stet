@@ -55,6 +55,7 @@ pub fn find(town: Town, today: Date) -> Drift? {
     }
   }
 
+  // Any pair that had drifted together would be in one of the recent dreams that were tried.
   proof none_has_drifted(town, today)
   none
 }
